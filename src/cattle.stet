@@ -1,0 +1,62 @@
+// The classes of cattle, and head counts by class.
+
+// `daily_kg` is the dry matter that one animal eats in a day.
+pub table Class | daily_kg: Int {
+  cows          | 10
+  bulls         | 12
+  steers        | 9
+  heifers       | 7
+  calves        | 4
+}
+
+pub data Heads {
+  cows: Size = 0,
+  bulls: Size = 0,
+  steers: Size = 0,
+  heifers: Size = 0,
+  calves: Size = 0,
+}
+
+pub fn Heads.of(self, class: Class) -> edit Size {
+  match class {
+    :cows => @cows
+    :bulls => @bulls
+    :steers => @steers
+    :heifers => @heifers
+    :calves => @calves
+  }
+}
+
+pub fn Heads.is_empty(self) -> Bool { self == Heads {} }
+
+pub fn Heads.daily_kg(self) -> Size { Class.all.sum(class => @of(class) * class.daily_kg) }
+
+pub fn Heads.plus(self, other: Heads) -> Heads {
+  Heads {
+    cows: @cows + other.cows,
+    bulls: @bulls + other.bulls,
+    steers: @steers + other.steers,
+    heifers: @heifers + other.heifers,
+    calves: @calves + other.calves,
+  }
+}
+
+// Returns none if any class has too few.
+pub fn Heads.minus(self, other: Heads) -> Heads? {
+  Heads {
+    cows: try Size.of(@cows - other.cows),
+    bulls: try Size.of(@bulls - other.bulls),
+    steers: try Size.of(@steers - other.steers),
+    heifers: try Size.of(@heifers - other.heifers),
+    calves: try Size.of(@calves - other.calves),
+  }
+}
+
+Heads is Shown {
+  fn text(self) -> Text {
+    Class.all.filter(class => @of(class) > 0).map(class => "{@of(class)} {class.name}").join(", ")
+  }
+}
+
+expect Heads { cows: 1, bulls: 10, steers: 100, heifers: 1000, calves: 10_000 }.daily_kg() == 48_030
+expect "{Heads { calves: 3, cows: 2 }}" == "2 cows, 3 calves"

@@ -1,0 +1,75 @@
+// Follows herds through moves, splits and mixing.
+import ./cattle { Class, Heads }
+
+// `pasture` is a position in the book's list of pastures.
+pub data Herd { pasture: Size, heads: Heads }
+
+pub type Herds { pub readonly by_name: Map<Text, Herd> }
+
+pub type HerdError =
+  | unknown(Text)
+  | name_taken(Text)
+  | too_few(Text, Heads)
+  | none_left(Text)
+  | mixed_with_itself(Text)
+
+HerdError is Shown {
+  fn text(self) -> Text {
+    match self {
+      :unknown(name) => "there's no herd named {name} on that day"
+      :name_taken(name) => "there's already a herd named {name} on that day"
+      :too_few(name, heads) => "{name} has only {heads} on that day"
+      :none_left(name) => "the split would leave no cattle in {name}"
+      :mixed_with_itself(name) => "{name} can't be mixed into itself"
+    }
+  }
+}
+
+pub fn Herds.new(take by_name: Map<Text, Herd>) -> Herds { Herds { by_name } }
+
+pub spec fn head_count(herds: Map<Text, Herd>, class: Class) -> Int {
+  herds.values().sum(herd => herd.heads.of(class))
+}
+
+pub spec fn same_cattle(a: Map<Text, Herd>, b: Map<Text, Herd>) -> Bool {
+  every class: Class { head_count(a, class) == head_count(b, class) }
+}
+
+fn Herds.named(self, name: Str) -> Herd { @by_name.get(name) else fail HerdError.unknown(name) }
+
+pub fn Herds.move(edit self, name: Str, to: Size) {
+  claim same_cattle(@by_name, old @by_name)
+  claim succeeds == (old @by_name).has(name)
+  claim if succeeds { @by_name.get(name)?.pasture == to }
+
+  @by_name[name] = Herd { ..@named(name), pasture: to }
+}
+
+// Draws `heads` out of a herd to make a new one, in the same pasture.
+pub fn Herds.split(edit self, name: Str, new_name: Str, heads: Heads) {
+  claim same_cattle(@by_name, old @by_name)
+  claim if succeeds { @by_name.get(new_name)?.heads == heads }
+  claim if fails { identical(self, old self) }
+
+  herd = @named(name)
+  if @by_name.has(new_name) { fail HerdError.name_taken(new_name) }
+  left = herd.heads.minus(heads) else fail HerdError.too_few(name, herd.heads)
+  if left.is_empty() { fail HerdError.none_left(name) }
+
+  @by_name[name] = Herd { ..herd, heads: left }
+  @by_name[new_name] = Herd { ..herd, heads }
+}
+
+// The first herd joins the second, wherever that is, and its name becomes free.
+pub fn Herds.mix(edit self, name: Str, into: Str) {
+  claim same_cattle(@by_name, old @by_name)
+  claim succeeds == (name != into and (old @by_name).has(name) and (old @by_name).has(into))
+  claim if succeeds { not @by_name.has(name) } else { identical(self, old self) }
+
+  joining = @named(name)
+  host = @named(into)
+  if name == into { fail HerdError.mixed_with_itself(name) }
+
+  @by_name[into] = Herd { ..host, heads: host.heads.plus(joining.heads) }
+  _ = @by_name.swap_remove(name)
+}

@@ -1,0 +1,37 @@
+fn two_herds() -> Herds {
+  Herds(Map.of_pairs([
+    ("Cria", Herd { pasture: 0, heads: Heads { cows: 100, calves: 80 } }),
+    ("Toros", Herd { pasture: 1, heads: Heads { bulls: 4, calves: 1 } }),
+  ]))
+}
+
+test "a split herd starts where its parent is, and then moves by itself" {
+  var herds = two_herds()
+  herds.move("Cria", 2)
+  herds.split("Cria", "Destete", Heads { calves: 80 })
+  expect herds.named("Destete") == Herd { pasture: 2, heads: Heads { calves: 80 } }
+
+  herds.move("Destete", 3)
+  expect herds.named("Cria") == Herd { pasture: 2, heads: Heads { cows: 100 } }
+}
+
+test "a mixed herd goes to its host's pasture, and its name can be used again" {
+  var herds = two_herds()
+  herds.mix("Toros", "Cria")
+  expect herds.named("Cria")
+    == Herd { pasture: 0, heads: Heads { cows: 100, bulls: 4, calves: 81 } }
+  expect herds.move("Toros", 1) fails :unknown("Toros")
+  expect herds.split("Cria", "Toros", Heads { bulls: 4 }) succeeds
+}
+
+test "a split or a mix that can't have happened is refused" {
+  var herds = two_herds()
+  expect herds.split("Cria", "Toros", Heads { cows: 1 }) fails :name_taken("Toros")
+  expect herds.split("Cria", "Cria", Heads { cows: 1 }) fails :name_taken("Cria")
+  expect herds.split("Cria", "Lote", Heads { cows: 101 }) fails :too_few("Cria", _)
+  expect herds.split("Cria", "Lote", Heads { steers: 1 }) fails :too_few("Cria", _)
+  expect herds.split("Cria", "Lote", Heads { cows: 100, calves: 80 }) fails :none_left("Cria")
+  expect herds.mix("Cria", "Cria") fails :mixed_with_itself("Cria")
+  expect herds.mix("Cria", "Lote") fails :unknown("Lote")
+  expect herds.by_name == two_herds().by_name
+}
