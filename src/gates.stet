@@ -1,0 +1,93 @@
+// Which pastures are joined by open gates. A pasture is a position in the book's list.
+
+// The pastures on the two sides of a gate, in either order.
+pub data Gate { a: Size, b: Size }
+
+pub fn Gate.is_same_as(self, other: Gate) -> Bool {
+  self == other or self == Gate { a: other.b, b: other.a }
+}
+
+// `group` has a label for each pasture. Cattle can walk between pastures that have the same one.
+pub type Gates { pub readonly open_now: List<Gate>, pub readonly group: List<Size> }
+  claim every label in @group { label < @group.size }
+  claim every gate in @open_now { joins(@group, gate) }
+
+spec fn joins(group: [Size], gate: Gate) -> Bool {
+  gate.a < group.size and gate.b < group.size and group[gate.a] == group[gate.b]
+}
+
+pub table GateError | message: Str {
+  already_open      | "that gate is already open on that day"
+  not_open          | "that gate isn't open on that day"
+}
+
+pub fn Gates.all_closed(pasture_count: Size) -> Gates {
+  claim result.group.size == pasture_count and result.open_now.is_empty()
+
+  Gates { open_now: [], group: List.filled_by(pasture_count, pasture => pasture) }
+}
+
+pub fn Gates.is_open(self, gate: Gate) -> Bool { @open_now.any(other => other.is_same_as(gate)) }
+
+fn Gates.join(edit self, gate: Gate) {
+  require gate.a < @group.size, gate.b < @group.size
+  claim @group.size == old @group.size and @open_now == old @open_now + [gate]
+
+  kept = @group[gate.a]
+  dropped = @group[gate.b]
+  @group = @group.map(label => if label == dropped { kept } else { label })
+  @open_now.push(gate)
+}
+
+pub fn Gates.open(edit self, gate: Gate) {
+  require gate.a < @group.size, gate.b < @group.size
+  claim @group.size == old @group.size
+  claim succeeds == not (old self).is_open(gate)
+  claim if succeeds { @open_now == old @open_now + [gate] }
+
+  if @is_open(gate) { fail GateError.already_open }
+  @join(gate)
+}
+
+// The groups are worked out afresh, since the two sides may still be joined another way round.
+pub fn Gates.close(edit self, gate: Gate) {
+  claim @group.size == old @group.size
+  claim succeeds == (old self).is_open(gate)
+  claim if succeeds {
+    @open_now == (old @open_now).filter(other => not other.is_same_as(gate))
+  }
+
+  if not @is_open(gate) { fail GateError.not_open }
+  still_open = @open_now.filter(other => not other.is_same_as(gate))
+  var rebuilt = Gates.all_closed(@group.size)
+  for at, other in still_open {
+    invariant rebuilt.group.size == @group.size and rebuilt.open_now == still_open[..at]
+
+    rebuilt.join(other)
+  }
+
+  self = rebuilt
+}
+
+// The pastures of each group, by its label. A label that isn't in use has none.
+pub fn Gates.members(self) -> List<List<Size>> {
+  var members = List.filled(@group.size, List<Size>())
+  for pasture, label in @group { members[label].push(pasture) }
+  members
+}
+
+// Whether each step of `path` goes through an open gate.
+pub spec fn is_walk(gates: Gates, path: [Size]) -> Bool {
+  path.size > 0
+    and path[0] < gates.group.size
+    and every step in 1..path.size { gates.is_open(Gate { a: path[step - 1], b: path[step] }) }
+}
+
+// However many gates cattle walk through, they stay in one group.
+pub proof fn walk_stays_in_group(gates: Gates, path: [Size]) {
+  require is_walk(gates, path)
+  claim path[path.size - 1] < gates.group.size
+  claim gates.group[path[path.size - 1]] == gates.group[path[0]]
+
+  if path.size > 1 { walk_stays_in_group(gates, path[..path.size - 1]) }
+}
