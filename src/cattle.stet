@@ -1,12 +1,12 @@
 // The classes of cattle, and head counts by class.
 
 // `daily_kg` is the dry matter that one animal eats in a day.
-pub table Class | daily_kg: Int {
-  cows          | 10
-  bulls         | 12
-  steers        | 9
-  heifers       | 7
-  calves        | 4
+pub table Class | singular: Str | daily_kg: Int {
+  cows          | "cow"         | 10
+  bulls         | "bull"        | 12
+  steers        | "steer"       | 9
+  heifers       | "heifer"      | 7
+  calves        | "calf"        | 4
 }
 
 pub data Heads {
@@ -54,9 +54,10 @@ pub fn Heads.minus(self, other: Heads) -> Heads? {
 
 Heads is Shown {
   fn text(self) -> Text {
-    Class.all.filter(class => @of(class) > 0).map(class => "{@of(class)} {class.name}").join(", ")
+    present = Class.all.filter(class => @of(class) > 0)
+    present.map(class => @of(class).with_noun(class.singular, class.name)).join(", ")
   }
 }
 
 expect Heads { cows: 1, bulls: 10, steers: 100, heifers: 1000, calves: 10_000 }.daily_kg() == 48_030
-expect "{Heads { calves: 3, cows: 2 }}" == "2 cows, 3 calves"
+expect "{Heads { calves: 1, cows: 2 }}" == "2 cows, 1 calf"

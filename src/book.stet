@@ -1,0 +1,198 @@
+// The foreman's book for one season, and how it's read. README.md describes its lines.
+import time { Date }
+import ./cattle { Class, Heads }
+import ./gates { Gate }
+import ./herds { Herd }
+
+// These ranges are far beyond any ranch. They catch slips of the pen, and keep the sums in range.
+pub type Tenths = Decimal(1)
+pub type Hectares = Tenths where 0.1 <= it <= 1_000_000
+const max_kg_per_ha = 50_000
+const max_head = 10_000_000
+pub const max_rest_days = 1000
+
+pub data Pasture {
+  name: Text,
+  hectares: Hectares,
+  opening_kg_per_ha: Size,
+  rest_days: Size,          // the rest that it needs after light grazing
+  opening_owed_days: Size,  // the rest that it's still owed from last season
+} where rest_days >= 1
+
+// Herds go by name, since they come and go. Pastures go by their position in the book.
+pub type Action =
+  | move(herd: Text, to: Size)
+  | split(herd: Text, new_herd: Text, heads: Heads)
+  | mix(herd: Text, into: Text)
+  | open(Gate)
+  | close(Gate)
+
+pub data Entry { line: Size, happened: Date, entered: Date, action: Action }
+
+pub data Season { first: Date, last: Date } where first <= last
+
+pub data Book {
+  season: Season,
+  pastures: List<Pasture> = [],
+  herds: Map<Text, Herd> = Map(),  // as they are when the season opens
+  entries: List<Entry> = [],       // in the order of their lines
+}
+
+pub data BookError { line: Size, message: Text }
+
+BookError is Shown {
+  fn text(self) -> Text { "line {@line}: {@message}" }
+}
+
+// What's wrong with a line, before its number is known.
+data Mistake { message: Text }
+
+fn mistake(take message: Text) -> Mistake { Mistake { message } }
+
+const season_form = "the book has to begin with `season FIRST-DAY to LAST-DAY`"
+
+pub fn parse(text: Str) -> Book {
+  var so_far: Book? = none
+  for index, line in text.trim_prefix("\u{feff}").lines() {
+    words = line.cut('#').0.words().list()
+    if words.is_empty() { continue }
+
+    {
+      if words.any(word => word.chars.any(char => char.is_unsafe_to_print())) {
+        fail mistake("the line has a control character in it")
+      }
+
+      if edit so_far is some(book) {
+        book.add_line(index + 1, words)
+      } else {
+        so_far = Book { season: parse_season(words) }
+      }
+    } catch e {
+      fail BookError { line: index + 1, message: e.message }
+    }
+  }
+
+  so_far else fail BookError { line: 1, message: season_form }
+}
+
+fn parse_date(word: Str) -> Date {
+  Date.parse(word) else fail mistake("expected a date such as 2026-09-01, but found {word}")
+}
+
+fn parse_number(word: Str, what: Str, low: Size, high: Size) -> Size {
+  if word.to_int() is some(number) and low <= number <= high { return number }
+  fail mistake("{what} has to be a whole number from {low} to {high}, but is {word}")
+}
+
+fn parse_season(words: [Str]) -> Season {
+  ["season", first_word, "to", last_word] = words else fail mistake(season_form)
+  first = parse_date(first_word)
+  last = parse_date(last_word)
+  if last < first { fail mistake("the season ends before it begins") }
+  Season { first, last }
+}
+
+// Reads words such as `120 cows 1 bull`.
+fn parse_heads(words: [Str]) -> Heads {
+  if words.is_empty() {
+    fail mistake("expected a head count, such as `120 cows 90 calves`")
+  }
+
+  var heads = Heads {}
+  for pair in words.chunks(2) {
+    [count, noun] = pair else fail mistake("expected a count and a class, but found only {pair[0]}")
+    class = Class.all.first_where(class => noun == class.name or noun == class.singular)
+      else fail mistake("{noun} isn't one of {Class.all.map(class => class.name).join(", ")}")
+    if heads.of(class) > 0 { fail mistake("{class.name} are counted twice") }
+    heads.of(class) = parse_number(count, "a head count", 1, max_head)
+  }
+
+  heads
+}
+
+fn parse_hectares(word: Str) -> Hectares? { Hectares.of(try Tenths.read(word)) }
+
+fn parse_pasture(words: [Str]) -> Pasture {
+  form = "expected `pasture NAME AREA ha GRASS kg/ha rest DAYS`, and perhaps `owed DAYS`"
+  [name, area, "ha", grass, "kg/ha", "rest", rest, ..] = words else fail mistake(form)
+  hectares = parse_hectares(area) else fail mistake(
+    "an area has to be from 0.1 to 1000000, with at most one decimal, but is {area}"
+  )
+
+  Pasture {
+    name,
+    hectares,
+    opening_kg_per_ha: parse_number(grass, "the grass", 0, max_kg_per_ha),
+    rest_days: parse_number(rest, "the rest", 1, max_rest_days),
+    opening_owed_days: match words[7..] {
+      [] => 0
+      ["owed", days] => parse_number(days, "the rest owed", 0, max_rest_days)
+      else => fail mistake(form)
+    },
+  }
+}
+
+fn Book.find_pasture(self, name: Str) -> Size {
+  @pastures.find_where(pasture => pasture.name == name)
+    else fail mistake("no pasture named {name} is listed above this line")
+}
+
+fn Book.parse_gate(self, a: Str, b: Str) -> Gate {
+  if a == b { fail mistake("a gate has to be between two pastures") }
+  Gate { a: @find_pasture(a), b: @find_pasture(b) }
+}
+
+fn Book.parse_action(self, words: [Str]) -> Action {
+  match words {
+    ["move", herd, "to", pasture] => :move(herd, @find_pasture(pasture))
+    ["split", new_herd, "from", herd, ..] => :split(herd, new_herd, parse_heads(words[4..]))
+    ["mix", herd, "into", host] => :mix(herd, host)
+    ["open", a, b] => :open(@parse_gate(a, b))
+    ["close", a, b] => :close(@parse_gate(a, b))
+    else => fail mistake(
+      "expected `move HERD to PASTURE`, `split NEW from HERD COUNTS`, `mix HERD into HERD`, "
+        + "`open PASTURE PASTURE` or `close PASTURE PASTURE`"
+    )
+  }
+}
+
+fn Book.parse_entry(self, line: Size, happened: Date, words: [Str]) -> Entry {
+  if not @season.first <= happened <= @season.last {
+    fail mistake("{happened} is outside the season")
+  }
+
+  [.., "entered", when] = words
+    else return Entry { line, happened, entered: happened, action: @parse_action(words) }
+
+  entered = parse_date(when)
+  if entered < happened {
+    fail mistake("it can't have been entered before it happened")
+  }
+
+  Entry { line, happened, entered, action: @parse_action(words[..words.size - 2]) }
+}
+
+fn Book.add_line(edit self, line: Size, words: [Str]) {
+  match words {
+    ["season", ..] => fail mistake("a book has only one season")
+    ["pasture", ..] => {
+      pasture = parse_pasture(words[1..])
+      if @pastures.any(other => other.name == pasture.name) {
+        fail mistake("there's already a pasture named {pasture.name}")
+      }
+
+      @pastures.push(pasture)
+    }
+    ["herd", name, "in", pasture, ..] => {
+      if @herds.has(name) { fail mistake("there's already a herd named {name}") }
+      @herds[name] = Herd { pasture: @find_pasture(pasture), heads: parse_heads(words[4..]) }
+    }
+    ["herd", ..] => fail mistake("expected `herd NAME in PASTURE COUNTS`")
+    else => {
+      happened = Date.parse(words[0]) else fail mistake(
+        "expected `pasture`, `herd` or a date such as 2026-09-01, but found {words[0]}"
+      )
+      @entries.push(@parse_entry(line, happened, words[1..]))
+    }
+  }
+}

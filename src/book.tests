@@ -1,0 +1,88 @@
+const opening = """
+  season 2026-09-01 to 2026-09-30
+  pasture Bajo 80 ha 1400 kg/ha rest 30
+  pasture Cañada 2.5 ha 900 kg/ha rest 40 owed 12
+  herd Cria in Cañada 120 cows 1 bull
+  """
+
+fn september(day: Int) -> Date { Date.of(2026, 9, day) else panic("September has that day") }
+
+// The message for a book whose fifth line is this one.
+fn refusal(line: Str) -> Text {
+  _ = parse("{opening}\n{line}") catch e {
+    expect e.line == 5
+    return e.message
+  }
+
+  "accepted"
+}
+
+test "every kind of line is read" {
+  entries = """
+    2026-09-03 move Cria to Bajo   # after the rain
+    2026-09-02 split Toros from Cria 1 bull entered 2026-09-20
+
+    2026-09-05 mix Toros into Cria
+    2026-09-01 open Bajo Cañada
+    2026-09-30 close Cañada Bajo
+    """
+  book = parse("\u{feff}{opening}\r\n{entries}")
+
+  expect book.season == Season { first: september(1), last: september(30) }
+  expect book.pastures[0].opening_owed_days == 0
+  expect book.pastures[1] == Pasture {
+    name: "Cañada",
+    hectares: 2.5,
+    opening_kg_per_ha: 900,
+    rest_days: 40,
+    opening_owed_days: 12,
+  }
+
+  expect book.herds.get("Cria") == Herd { pasture: 1, heads: Heads { cows: 120, bulls: 1 } }
+  expect book.entries.map(entry => entry.action) == [
+    :move("Cria", 0),
+    :split("Cria", "Toros", Heads { bulls: 1 }),
+    :mix("Toros", "Cria"),
+    :open(Gate { a: 0, b: 1 }),
+    :close(Gate { a: 1, b: 0 }),
+  ]
+  expect book.entries.map(entry => (entry.line, entry.happened.day, entry.entered.day))
+    == [(5, 3, 3), (6, 2, 20), (8, 5, 5), (9, 1, 1), (10, 30, 30)]
+}
+
+test "a book has to begin with its season" {
+  expect parse(each("", "# nothing", "pasture Bajo 80 ha 1400 kg/ha rest 30")) fails BookError {
+    line: 1,
+    message: season_form,
+  }
+
+  expect parse("\nseason 2026-09-02 to 2026-09-01") fails BookError {
+    line: 2,
+    message: "the season ends before it begins",
+  }
+}
+
+test refusal {
+  "season 2026-09-01 to 2026-09-30"                 => "a book has only one season"
+  "pasture Bajo 1 ha 1 kg/ha rest 1"                => "there's already a pasture named Bajo"
+  "pasture Alto 0 ha 1 kg/ha rest 1"                => "an area has to be from 0.1 to 1000000, with at most one decimal, but is 0"
+  "pasture Alto 1.25 ha 1 kg/ha rest 1"             => "an area has to be from 0.1 to 1000000, with at most one decimal, but is 1.25"
+  "pasture Alto 1 ha 1.400 kg/ha rest 1"            => "the grass has to be a whole number from 0 to 50000, but is 1.400"
+  "pasture Alto 1 ha 1 kg/ha rest 0"                => "the rest has to be a whole number from 1 to 1000, but is 0"
+  "pasture Alto 1 ha 1 kg/ha rest 1 owed"           => "expected `pasture NAME AREA ha GRASS kg/ha rest DAYS`, and perhaps `owed DAYS`"
+  "herd Cria in Bajo 1 cow"                         => "there's already a herd named Cria"
+  "herd Lote Bajo 1 cow"                            => "expected `herd NAME in PASTURE COUNTS`"
+  "herd Lote in Alto 1 cow"                         => "no pasture named Alto is listed above this line"
+  "herd Lote in Bajo"                               => "expected a head count, such as `120 cows 90 calves`"
+  "herd Lote in Bajo 1 cow 2"                       => "expected a count and a class, but found only 2"
+  "herd Lote in Bajo 1 cow 2 cows"                  => "cows are counted twice"
+  "herd Lote in Bajo 9 sheep"                       => "sheep isn't one of cows, bulls, steers, heifers, calves"
+  "herd Lote in Bajo -1 cows"                       => "a head count has to be a whole number from 1 to 10000000, but is -1"
+  "herd \x1b[2J in Bajo 1 cow"                      => "the line has a control character in it"
+  "2026-09-31 move Cria to Bajo"                    => "expected `pasture`, `herd` or a date such as 2026-09-01, but found 2026-09-31"
+  "2026-08-31 move Cria to Bajo"                    => "2026-08-31 is outside the season"
+  "2026-10-01 move Cria to Bajo"                    => "2026-10-01 is outside the season"
+  "2026-09-09 move Cria to Bajo entered 2026-09-08" => "it can't have been entered before it happened"
+  "2026-09-09 move Cria to Bajo entered 2026-12-01" => "accepted"
+  "2026-09-09 open Bajo Bajo"                       => "a gate has to be between two pastures"
+}
