@@ -1,0 +1,1 @@
+# files: legacy/ranch_book.py
