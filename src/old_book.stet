@@ -15,5 +15,4 @@ pub port OldBook {
 
   // Lets a day's rain fall, and returns the kilograms that each sward grows on that day.
   Soil.grow(edit self, day: rain.Day, swards: [Sward]) -> List<Size> fails glue.LibraryError
-    guarded claim if succeeds { result.size == swards.size }
 }

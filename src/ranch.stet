@@ -1,0 +1,164 @@
+// The new grazing accounts: the whole ranch, one entry and one day at a time.
+import ./accounts { Account, Usage }
+import ./book { Action, Book, Pasture }
+import ./gates { Gates, is_walk, walk_stays_in_group }
+import ./herds { Herds, same_cattle }
+
+// Each list has an item for each pasture.
+pub type Ranch {
+  pub readonly pastures: List<Pasture>,
+  pub readonly herds: Herds,
+  pub readonly gates: Gates,
+  pub readonly accounts: List<Account>,
+  pub readonly reached_today: List<Bool>,  // whether cattle could reach it at any time today
+}
+  claim @gates.group.size == @pastures.size
+  claim @accounts.size == @pastures.size and @reached_today.size == @pastures.size
+  claim every pasture in 0..@pastures.size {
+    if can_reach(@herds, @gates, pasture) { @reached_today[pasture] }
+  }
+
+pub spec fn can_reach(herds: Herds, gates: Gates, pasture: Int) -> Bool {
+  any _, herd in herds.by_name {
+    herd.pasture < gates.group.size and gates.group.get(pasture) == gates.group[herd.pasture]
+  }
+}
+
+// The same rule from the cattle's side, with no mention of groups: wherever a herd could walk to,
+// through any number of open gates, is within reach.
+pub proof fn walks_are_within_reach(ranch: Ranch, name: Text, path: [Size]) {
+  require is_walk(ranch.gates, path), ranch.herds.by_name.get(name)?.pasture == path[0]
+  claim can_reach(ranch.herds, ranch.gates, path[path.size - 1])
+
+  walk_stays_in_group(ranch.gates, path)
+}
+
+// Whether cattle can reach each pasture.
+fn within_reach(herds: Herds, gates: Gates) -> List<Bool> {
+  claim result.size == gates.group.size
+  claim every pasture in 0..result.size { result[pasture] == can_reach(herds, gates, pasture) }
+
+  var is_stocked = List.filled(gates.group.size, false)
+  for _, herd in herds.by_name {
+    invariant every label in 0..is_stocked.size {
+      is_stocked[label] == any name, done in herds.by_name {
+        not _rest.has(name) and gates.group.get(done.pasture) == label
+      }
+    }
+
+    is_stocked[gates.group[herd.pasture]] = true
+  }
+
+  gates.group.map(label => is_stocked[label])
+}
+
+pub fn Ranch.opening(book: Book) -> Ranch {
+  claim identical(result.herds.by_name, book.herds)
+
+  herds = Herds(book.herds)
+  gates = Gates.all_closed(book.pastures.size)
+  Ranch {
+    pastures: book.pastures,
+    accounts: book.pastures.map(pasture => Account.opening(pasture)),
+    reached_today: within_reach(herds, gates),
+    herds,
+    gates,
+  }
+}
+
+pub fn Ranch.apply(edit self, action: Action) {
+  claim same_cattle(@herds.by_name, old @herds.by_name)
+  claim @accounts == old @accounts
+  claim every pasture in 0..@pastures.size {
+    if (old @reached_today)[pasture] { @reached_today[pasture] }
+  }
+
+  match action {
+    :move(herd, to) => @herds.move(herd, to)
+    :split(herd, new_herd, heads) => @herds.split(herd, new_herd, heads)
+    :mix(herd, into) => @herds.mix(herd, into)
+    :open(gate) => @gates.open(gate)
+    :close(gate) => @gates.close(gate)
+  }
+
+  reached_now = within_reach(@herds, @gates)
+  @reached_today = List.filled_by(@pastures.size, at => @reached_today[at] or reached_now[at])
+}
+
+type Kilograms = Decimal(0)
+
+// Splits what cattle want in proportion to `weights`, which can't all be 0.
+fn share_out(wanted_kg: Size, weights: [Int]) -> List<Size> {
+  claim result.size == weights.size and result.sum() == wanted_kg
+
+  shares = Kilograms.units(wanted_kg).split_by_weights(weights) else panic("a weight is positive")
+  shares.map(share => share.units)
+}
+
+// What the cattle want in a day from each group of joined pastures, by its label.
+pub fn Ranch.wanted_by_group(self) -> List<Size> {
+  var wanted_kg: List<Size> = List.filled(@pastures.size, 0)
+  for _, herd in @herds.by_name {
+    wanted_kg[@gates.group[herd.pasture]] += herd.heads.daily_kg()
+  }
+
+  wanted_kg
+}
+
+// Cattle spread over joined pastures by the grass in each, or by area if they're all bare.
+fn Ranch.wanted_by_pasture(self) -> List<Size> {
+  group_kg = @wanted_by_group()
+  var wanted_kg: List<Size> = List.filled(@pastures.size, 0)
+  for label, members in @gates.members() {
+    if group_kg[label] == 0 { continue }
+
+    is_bare = members.all(at => @accounts[at].grass_kg == 0)
+    weights: List<Int> = members.map(at => {
+      if is_bare { @pastures[at].hectares.units } else { @accounts[at].grass_kg }
+    })
+
+    for index, share in share_out(group_kg[label], weights) { wanted_kg[members[index]] = share }
+  }
+
+  wanted_kg
+}
+
+// Adds the day's growth, lets the cattle eat, and counts a day of rest wherever it was earned.
+pub fn Ranch.end_day(edit self, grown_kg: [Size]) {
+  require grown_kg.size == @pastures.size
+  claim identical(@herds, old @herds) and @gates == old @gates and @pastures == old @pastures
+
+  // A pasture that cattle could reach at any time today hasn't rested, and any other has.
+  claim every at in 0..@pastures.size {
+    spec before = (old @accounts)[at]
+    if (old @reached_today)[at] {
+      @accounts[at].rested_days == 0 and @accounts[at].owed_days >= before.owed_days
+    } else {
+      @accounts[at].rested_days == before.rested_days + 1
+        and @accounts[at].owed_days == max(before.owed_days - 1, 0)
+    }
+  }
+
+  // A pasture that they can still reach is owed a whole rest.
+  claim every at in 0..@pastures.size {
+    if can_reach(@herds, @gates, at) { @accounts[at].owed_days >= @pastures[at].rest_days }
+  }
+
+  for at, kg in grown_kg { @accounts[at].grass_kg += kg }
+
+  wanted_kg = @wanted_by_pasture()
+  reached_now = within_reach(@herds, @gates)
+  for at, edit account in @accounts {
+    usage: Usage = if reached_now[at] {
+      :grazed(wanted_kg[at])
+    } else if @reached_today[at] {
+      :passed_through
+    } else {
+      :rested
+    }
+
+    account.record(@pastures[at], usage)
+  }
+
+  @reached_today = reached_now
+}
