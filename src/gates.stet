@@ -21,6 +21,10 @@ pub table GateError | message: Str {
   not_open          | "that gate isn't open on that day"
 }
 
+GateError is Shown {
+  fn text(self) -> Text { @message }
+}
+
 pub fn Gates.all_closed(pasture_count: Size) -> Gates {
   claim result.group.size == pasture_count and result.open_now.is_empty()
 
