@@ -1,0 +1,120 @@
+// Recommends each herd's next move, from the new accounts.
+import ./accounts { kg_on }
+import ./gates
+import ./ranch { Ranch }
+
+// Grass below this height is left for the plant to grow back from, and isn't counted as feed.
+pub const residual_kg_per_ha = 800
+const days_of_feed = 7
+
+pub type Advice =
+  | stay
+  | move(to: Size)
+  | nowhere_to_go  // it should move, but no rested pasture that's still free has enough feed
+
+// Of the pastures that cattle could reach from this one, the one that's owed the most rest.
+pub fn owed_rest_near(ranch: Ranch, pasture: Size) -> Size? {
+  require pasture < ranch.pastures.size
+  claim (result is none) == is_rested(ranch, pasture)
+
+  group = ranch.gates.group
+  var most: Size? = none, most_days = 0
+  for at, account in ranch.accounts {
+    invariant (most is none) == (most_days == 0) and most_days >= 0
+    invariant (most is none) == every done in 0..at {
+      group[done] != group[pasture] or ranch.accounts[done].owed_days == 0
+    }
+
+    if group[at] == group[pasture] and account.owed_days > most_days {
+      most = at
+      most_days = account.owed_days
+    }
+  }
+
+  most
+}
+
+// No rest is owed to this pasture, or to any that's joined to it.
+pub spec fn is_rested(ranch: Ranch, pasture: Int) -> Bool {
+  0 <= pasture < ranch.pastures.size and every other in 0..ranch.pastures.size {
+    if ranch.gates.group[other] == ranch.gates.group[pasture] {
+      ranch.accounts[other].owed_days == 0
+    }
+  }
+}
+
+// What each group of joined pastures has to offer, by its label.
+data Outlook { feed_kg: Size = 0, is_grazed_hard: Bool = false }
+
+fn outlooks(ranch: Ranch) -> List<Outlook> {
+  var by_group = List.filled(ranch.pastures.size, Outlook {})
+  for at, pasture in ranch.pastures {
+    account = ranch.accounts[at]
+    edit outlook = by_group[ranch.gates.group[at]]
+    outlook.feed_kg += max(account.grass_kg - kg_on(pasture.hectares, residual_kg_per_ha), 0)
+    if account.grazing(pasture) == :hard { outlook.is_grazed_hard = true }
+  }
+
+  by_group
+}
+
+fn rested_pastures(ranch: Ranch) -> List<Size> {
+  claim every pasture in result { is_rested(ranch, pasture) }
+
+  var rested = List<Size>()
+  for at in 0..ranch.pastures.size {
+    if owed_rest_near(ranch, at) is none { rested.push(at) }
+  }
+
+  rested
+}
+
+// Returns advice for every herd, by its name.
+pub fn recommend(ranch: Ranch) -> Map<Text, Advice> {
+  claim every _, advice in result {
+    if advice is :move(to) { is_rested(ranch, to) }
+  }
+
+  group = ranch.gates.group
+  by_group = outlooks(ranch)
+  wanted_kg = ranch.wanted_by_group()
+  var free = rested_pastures(ranch), advice = Map<Text, Advice>()
+
+  // The herd that eats the most chooses first.
+  herds =
+    ranch.herds.by_name.entry_list().sorted_by(herd => (-herd.value.heads.daily_kg(), herd.key[..]))
+  for herd in herds {
+    invariant every pasture in free { is_rested(ranch, pasture) }
+    invariant every _, given in advice {
+      if given is :move(to) { is_rested(ranch, to) }
+    }
+
+    here = group[herd.value.pasture]
+    if not by_group[here].is_grazed_hard
+        and by_group[here].feed_kg >= days_of_feed * wanted_kg[here] {
+      advice[herd.key] = :stay
+      continue
+    }
+
+    best = free.min_by(at => (-by_group[group[at]].feed_kg, -ranch.accounts[at].rested_days, at))
+    if best is some(to)
+        and by_group[group[to]].feed_kg >= days_of_feed * herd.value.heads.daily_kg() {
+      advice[herd.key] = :move(to)
+      taken = group[to]
+      free.retain(at => group[at] != taken)
+    } else {
+      advice[herd.key] = :nowhere_to_go
+    }
+  }
+
+  advice
+}
+
+// The same rule from the pasture's side, with no mention of groups: a herd that takes the advice
+// can't walk, through any number of open gates, into a pasture that's owed rest.
+pub proof fn no_walk_reaches_owed_rest(ranch: Ranch, name: Text, path: [Size]) {
+  require gates.is_walk(ranch.gates, path), recommend(ranch).get(name) == :move(path[0])
+  claim ranch.accounts.get(path[path.size - 1])?.owed_days == 0
+
+  gates.walk_stays_in_group(ranch.gates, path)
+}
