@@ -1,7 +1,14 @@
 """The older ranch book. It needs nothing but Python's standard library.
 
 Grass is counted in whole kilograms of dry matter for each pasture.
+
+Its growth (Soil) is still in use. Its grazing and rest accounts (RanchBook) are kept only for
+comparison, so leave their two blind spots as they are: they know nothing of gates, and whatever is
+entered takes effect on that day, whenever it really happened.
 """
+from collections import Counter
+from dataclasses import dataclass
+from decimal import Decimal
 
 # Native grassland in Uruguay, January first: the most that a hectare grows in a day, in kilograms,
 # and the water that wet soil loses in a day, in millimeters.
@@ -16,6 +23,15 @@ THIRSTY_BELOW_MM = 50.0
 FULL_LEAF = 1200
 SHADED_FROM = 2000
 CEILING = 3500
+
+DAILY_KG = {"cows": 10, "bulls": 12, "steers": 9, "heifers": 7, "calves": 4}
+
+# Kilograms a hectare grazed since the last finished rest.
+MODERATE_FROM = 300
+HARD_FROM = 600
+
+RESIDUAL = 800  # kilograms a hectare that aren't counted as feed
+DAYS_OF_FEED = 7
 
 
 def vigor(kg_per_ha):
@@ -39,3 +55,114 @@ class Soil:
 
         best = BEST_GROWTH[date.month - 1] * wetness
         return [round(best * vigor(kg / hectares) * hectares) for hectares, kg in swards]
+
+
+@dataclass
+class Pasture:
+    hectares: Decimal
+    grass_kg: int
+    rest_days: int  # after light grazing
+    owed_days: int
+    grazed_kg: int = 0
+    rested_days: int = 0
+
+    def is_grazed_hard(self):
+        return self.grazed_kg >= HARD_FROM * self.hectares
+
+    def feed_kg(self):
+        return max(0, self.grass_kg - int(RESIDUAL * self.hectares))
+
+    def graze(self, wanted_kg):
+        self.grass_kg = max(0, self.grass_kg - wanted_kg)
+        self.grazed_kg += wanted_kg
+        self.rested_days = 0
+
+        due_days = self.rest_days
+        if self.is_grazed_hard():
+            due_days += self.rest_days
+        elif self.grazed_kg >= MODERATE_FROM * self.hectares:
+            due_days += (self.rest_days + 1) // 2
+        self.owed_days = max(self.owed_days, due_days)
+
+    def rest(self):
+        self.rested_days += 1
+        self.owed_days = max(0, self.owed_days - 1)
+        if self.owed_days == 0:
+            self.grazed_kg = 0
+
+
+@dataclass
+class Herd:
+    pasture: int  # a position in the list of pastures
+    heads: Counter  # by class
+
+    def daily_kg(self):
+        return sum(DAILY_KG[kind] * count for kind, count in self.heads.items())
+
+
+class CannotFollow(Exception):
+    """An entry doesn't fit the herds as the book has them. Nothing was changed."""
+
+
+class RanchBook:
+    def __init__(self, pastures, herds):
+        self.pastures = pastures
+        self.herds = herds  # by name
+        self.soil = Soil()
+        self.trodden_today = {herd.pasture for herd in herds.values()}
+
+    def find_herd(self, name):
+        if name not in self.herds:
+            raise CannotFollow(name)
+        return self.herds[name]
+
+    def move(self, name, pasture):
+        self.find_herd(name).pasture = pasture
+        self.trodden_today.add(pasture)
+
+    def split(self, name, new_name, heads):
+        herd = self.find_herd(name)
+        if new_name in self.herds or not heads < herd.heads:
+            raise CannotFollow(name)
+        herd.heads = herd.heads - heads
+        self.herds[new_name] = Herd(herd.pasture, heads)
+
+    def mix(self, name, into):
+        joining, host = self.find_herd(name), self.find_herd(into)
+        if joining is host:
+            raise CannotFollow(name)
+        host.heads = host.heads + joining.heads
+        del self.herds[name]
+
+    def wanted_by_pasture(self):
+        wanted_kg = Counter()
+        for herd in self.herds.values():
+            wanted_kg[herd.pasture] += herd.daily_kg()
+        return wanted_kg
+
+    def end_day(self, date, rain_mm):
+        grown = self.soil.grow(date, rain_mm, [(float(each.hectares), each.grass_kg) for each in self.pastures])
+        wanted_kg = self.wanted_by_pasture()
+        for at, pasture in enumerate(self.pastures):
+            pasture.grass_kg += grown[at]
+            if at in wanted_kg:
+                pasture.graze(wanted_kg[at])
+            elif at in self.trodden_today:
+                pasture.rested_days = 0
+            else:
+                pasture.rest()
+        self.trodden_today = set(wanted_kg)
+
+    def next_moves(self):
+        """Maps each herd that should move to its next pasture, or to None if none will do."""
+        wanted_kg = self.wanted_by_pasture()
+        ready = [at for at, pasture in enumerate(self.pastures) if pasture.owed_days == 0]
+        ready.sort(key=lambda at: (-self.pastures[at].feed_kg(), -self.pastures[at].rested_days))
+
+        moves = {}
+        for name, herd in sorted(self.herds.items(), key=lambda item: (-item[1].daily_kg(), item[0])):
+            here = self.pastures[herd.pasture]
+            if here.is_grazed_hard() or here.feed_kg() < DAYS_OF_FEED * wanted_kg[herd.pasture]:
+                will_do = ready and self.pastures[ready[0]].feed_kg() >= DAYS_OF_FEED * herd.daily_kg()
+                moves[name] = ready.pop(0) if will_do else None
+        return moves
