@@ -1,0 +1,162 @@
+// Sets the old book's accounts beside the new ones, as text.
+import time { Date }
+import unicode { format_table }
+import ./accounts { Account, per_ha }
+import ./advice { Advice }
+import ./book { Book, Entry, Pasture }
+import ./cattle { Heads }
+import ./old_book { OldAccounts }
+import ./rain
+import ./ranch { Ranch }
+
+// Both books, at the end of the season's last day.
+pub data Comparison { book: Book, days: List<rain.Day>, old_book: OldAccounts, ranch: Ranch }
+
+Comparison is Shown {
+  fn text(self) -> Text {
+    [@heading(), @grass(), @rest(), @next_moves(), @missed()].join("\n")
+  }
+}
+
+fn days_text(days: Int) -> Text { days.with_noun("day", "days") }
+
+fn Comparison.name_of(self, pasture: Size) -> Str { @book.pastures[pasture].name }
+
+fn Comparison.heading(self) -> Text {
+  var cattle = Heads {}
+  for _, herd in @ranch.herds.by_name { cattle = cattle.plus(herd.heads) }
+  rain_mm = book.Tenths.units(@days.sum(day => day.mm.units))
+
+  "Season {@book.season.first} to {@book.season.last}, with {rain_mm} mm of rain\n"
+    + if cattle.is_empty() { "No cattle\n" } else { "Cattle: {cattle}\n" }
+}
+
+fn Comparison.grass(self) -> Text {
+  var rows: List<List<Text>> = [["Pasture", "Old", "New", "Difference"]]
+  for at, pasture in @book.pastures {
+    old_kg = per_ha(pasture.hectares, @old_book.accounts[at].grass_kg)
+    new_kg = per_ha(pasture.hectares, @ranch.accounts[at].grass_kg)
+    sign = if new_kg > old_kg { "+" } else { "" }
+    rows.push([pasture.name, "{old_kg}", "{new_kg}", "{sign}{new_kg - old_kg}"])
+  }
+
+  "Grass, in kg of dry matter a hectare\n" + format_table(rows, [:left, :right, :right, :right])
+}
+
+fn rest_cells(pasture: Pasture, account: Account) -> List<Text> {
+  grazing = if account.grazed_kg == 0 { "-" } else { account.grazing(pasture).name }
+  [grazing, "{account.rested_days}", "{account.owed_days}"]
+}
+
+// The first day on which cattle may go in, if the pasture is left alone till then.
+fn ready_on(last_day: Date, account: Account) -> Text {
+  if account.owed_days == 0 { return "now" }
+  if last_day.plus_days(account.owed_days + 1) is some(date) { "{date}" } else { "after 9999" }
+}
+
+fn Comparison.old_readiness(self, at: Size) -> Text {
+  if @old_book.herds.any((_, each) => each.herd.pasture == at) { return "in use" }
+  ready_on(@book.season.last, @old_book.accounts[at])
+}
+
+fn Comparison.new_readiness(self, at: Size) -> Text {
+  if @ranch.herds.by_name.any((_, herd) => herd.pasture == at) { return "in use" }
+  if @ranch.reached_today[at] { return "in use, through a gate" }
+
+  account = @ranch.accounts[at]
+  if account.owed_days == 0 and advice.owed_rest_near(@ranch, at) is some(other) {
+    return "now, but open to {@name_of(other)}"
+  }
+
+  ready_on(@book.season.last, account)
+}
+
+fn Comparison.rest(self) -> Text {
+  var rows: List<List<Text>> = [["Pasture", "Book", "Grazed", "Rested", "Owed", "Ready"]]
+  for at, pasture in @book.pastures {
+    rows.push(
+      [pasture.name, "old"] + rest_cells(pasture, @old_book.accounts[at]) + [@old_readiness(at)]
+    )
+    rows.push(["", "new"] + rest_cells(pasture, @ranch.accounts[at]) + [@new_readiness(at)])
+  }
+
+  "Rest, in days\n" + format_table(rows, [:left, :left, :left, :right, :right])
+}
+
+fn Comparison.advice_text(self, given: Advice) -> Text {
+  match given {
+    :stay => "stay"
+    :move(to) => @move_text(to)
+    :nowhere_to_go => "should move, but has nowhere to go"
+  }
+}
+
+// The old book can name a pasture that's owed rest, and that mustn't read as a recommendation.
+fn Comparison.move_text(self, to: Size) -> Text {
+  name = @name_of(to)
+  tired = advice.owed_rest_near(@ranch, to) else return "move to {name}"
+  owed_days = @ranch.accounts[to].owed_days
+  if owed_days > 0 {
+    return "{name}? NO: it's owed {days_text(owed_days)} of rest"
+  }
+
+  "{name}? NO: it's open to {@name_of(tired)}, which is owed rest"
+}
+
+fn Comparison.next_moves(self) -> Text {
+  recommended = advice.recommend(@ranch)
+  var names = Set.of(@ranch.herds.by_name.keys())
+  names.extend(@old_book.herds.keys())
+
+  var rows: List<List<Text>> = [["Herd", "Book", "In", "Cattle", "Next move"]]
+  for name in names.keys().sorted() {
+    rows.push(
+      if @old_book.herds.get(name) is some(kept) {
+        [name, "old", @name_of(kept.herd.pasture), "{kept.herd.heads}", @advice_text(kept.advice)]
+      } else {
+        [name, "old", "-", "no such herd"]
+      }
+    )
+
+    rows.push(
+      if @ranch.herds.by_name.get(name) is some(herd) {
+        given = recommended.get(name) else panic("every herd gets advice")
+        ["", "new", @name_of(herd.pasture), "{herd.heads}", @advice_text(given)]
+      } else {
+        ["", "new", "-", "no such herd"]
+      }
+    )
+  }
+
+  "Next moves (follow the new book)\n" + format_table(rows, [])
+}
+
+// What the old book made of an entry, if that isn't what happened.
+fn Comparison.misreading(self, entry: Entry) -> Text? {
+  if entry.action is :open(_) | :close(_) { return "it knows nothing of gates" }
+  if entry.entered > @book.season.last { return "entered after the season" }
+  if @old_book.skipped_lines.has(entry.line) { return "skipped: it didn't fit its herds" }
+  if entry.entered == entry.happened { return none }
+  "counted {days_text(time.days_between(entry.happened, entry.entered))} late"
+}
+
+fn Comparison.action_text(self, entry: Entry) -> Text {
+  match entry.action {
+    :move(herd, to) => "move {herd} to {@name_of(to)}"
+    :split(herd, new_herd, _) => "split {new_herd} from {herd}"
+    :mix(herd, into) => "mix {herd} into {into}"
+    :open(gate) => "open {@name_of(gate.a)} {@name_of(gate.b)}"
+    :close(gate) => "close {@name_of(gate.a)} {@name_of(gate.b)}"
+  }
+}
+
+fn Comparison.missed(self) -> Text {
+  var rows = List<List<Text>>()
+  for entry in @book.entries {
+    reason = @misreading(entry) else continue
+    rows.push(["line {entry.line}", "{entry.happened}", @action_text(entry), reason])
+  }
+
+  if rows.is_empty() { return "The old book missed nothing.\n" }
+  "What the old book missed\n" + format_table(rows, [])
+}
