@@ -1,0 +1,230 @@
+// Replays generated seasons, and compares the result with a slow model that's written from the
+// rules in README.md and NOTES.md. It calls none of the program's rules but Python's growth.
+import time
+import ./accounts { Account }
+import ./advice
+import ./book { Book }
+import ./cattle { Class }
+import ./old_book { OldBook, Soil, Sward }
+import ./rain
+import ./replay
+
+table Field | hectares: Int | kg_per_ha: Int | rest: Int | owed: Int {
+  alto      | 2             | 1500           | 3         | 0
+  bajo      | 5             | 900            | 2         | 6
+  cerro     | 1             | 0              | 1         | 0
+  delta     | 9             | 2500           | 4         | 2
+  estero    | 4             | 1700           | 2         | 0
+}
+
+type Name = red | black | white
+type Few = Int where 0 <= it <= 6
+type Event = move(Name, Field) | split(Name, Name, Few, Few) | mix(Name, Name) | swing(Field, Field)
+
+// An event happens `wait` days after the one before it, and is entered `delay` days after that.
+data Step { wait: Few, delay: Few, event: Event }
+type Steps = List<Step> where it.size <= 24
+
+// The model follows each animal by itself.
+data Animal { class: Text, eats_kg: Int, herd: Name, field: Field }
+data Model { animals: List<Animal>, gates: List<(Field, Field)> = [] }
+
+fn Model.opening() -> Model {
+  Model {
+    animals: List.filled(12, Animal { class: "cows", eats_kg: 10, herd: :red, field: :alto })
+      + List.filled(8, Animal { class: "calves", eats_kg: 4, herd: :red, field: :alto })
+      + List.filled(5, Animal { class: "cows", eats_kg: 10, herd: :black, field: :cerro }),
+  }
+}
+
+fn Model.count(self, herd: Name, class: Str) -> Int {
+  @animals.count(animal => animal.herd == herd and animal.class == class)
+}
+
+fn Model.field_of(self, herd: Name) -> Field? {
+  @animals.first_where(animal => animal.herd == herd)?.field
+}
+
+// Returns the event as it's written in a book, or none if it can't happen.
+fn Model.apply(edit self, event: Event) -> Text? {
+  match event {
+    :move(herd, to) => {
+      _ = try @field_of(herd)
+      for edit animal in @animals {
+        if animal.herd == herd { animal.field = to }
+      }
+
+      "move {herd.name} to {to.name}"
+    }
+    :split(herd, new_herd, cows, calves) => {
+      size = @animals.count(animal => animal.herd == herd)
+      if @field_of(new_herd) is not none or not 0 < cows + calves < size { return none }
+      if cows > @count(herd, "cows") or calves > @count(herd, "calves") { return none }
+
+      var line = "split {new_herd.name} from {herd.name}"
+      for (class, count) in [("cows", cows), ("calves", calves)] {
+        if count > 0 { line += " {count} {class}" }
+        for _ in 0..count {
+          at = @animals.find_where(it => it.herd == herd and it.class == class)
+            else panic("counted")
+          @animals[at].herd = new_herd
+        }
+      }
+
+      line
+    }
+    :mix(herd, into) => {
+      _ = try @field_of(herd)
+      field = try @field_of(into)
+      if herd == into { return none }
+      for edit animal in @animals {
+        if animal.herd == herd { animal = Animal { ..animal, herd: into, field } }
+      }
+
+      "mix {herd.name} into {into.name}"
+    }
+    :swing(a, b) => {
+      if a == b { return none }
+      was_open = @gates.has((a, b))
+      @gates.retain(gate => gate != (a, b) and gate != (b, a))
+      if not was_open { @gates.extend([(a, b), (b, a)]) }
+      "{if was_open { "close" } else { "open" }} {a.name} {b.name}"
+    }
+  }
+}
+
+fn Model.walk_from(self, start: Field) -> List<Field> {
+  var seen: List<Field> = [start]
+  for _ in Field.all {
+    for (a, b) in @gates {
+      if seen.has(a) { seen.push_unique(b) }
+    }
+  }
+
+  seen.sorted_by(field => Int(field))
+}
+
+// What the cattle that can reach this field want in a day.
+fn Model.wanted_kg(self, field: Field) -> Int {
+  joined = @walk_from(field)
+  @animals.filter(animal => joined.has(animal.field)).sum(animal => animal.eats_kg)
+}
+
+// The field's part of that, rounded down, and 1 more if it's among those that lost most by it.
+fn Model.share_kg(self, field: Field, grass_kg: [Size]) -> Int {
+  joined = @walk_from(field)
+  wanted = @wanted_kg(field)
+  is_bare = joined.all(it => grass_kg[Int(it)] == 0)
+  weights = Field.all.map(it => if is_bare { it.hectares } else { grass_kg[Int(it)] })
+  whole = joined.sum(it => weights[Int(it)])
+  left_over = wanted - joined.sum(it => wanted * weights[Int(it)] / whole)
+  by_loss = joined.sorted_by(it => -(wanted * weights[Int(it)] % whole))
+  wanted * weights[Int(field)] / whole + if by_loss[..left_over].has(field) { 1 } else { 0 }
+}
+
+fn model_day(edit accounts: List<Account>, model: Model, reached: [Field], grown_kg: [Size]) {
+  for at, kg in grown_kg { accounts[at].grass_kg += kg }
+  grass_kg = accounts.map(account => account.grass_kg)
+  for field in Field.all {
+    edit account = accounts[Int(field)]
+    account.rested_days = if reached.has(field) { 0 } else { account.rested_days + 1 }
+    if model.wanted_kg(field) > 0 {
+      share_kg = model.share_kg(field, grass_kg)
+      account.grass_kg = max(0, account.grass_kg - share_kg)
+      account.grazed_kg += share_kg
+      halves = 2 + min(2, account.grazed_kg / (300 * field.hectares))
+      account.owed_days = max(account.owed_days, (field.rest * halves + 1) / 2)
+    } else if not reached.has(field) {
+      account.owed_days = max(0, account.owed_days - 1)
+      if account.owed_days == 0 { account.grazed_kg = 0 }
+    }
+  }
+}
+
+data Outcome { book: Book, days: List<rain.Day>, model: Model, accounts: List<Account> }
+
+// Writes a book of the steps that can happen, and replays them in the model.
+fn modeled(steps: [Step], last_wait: Few) -> Outcome {
+  first = time.Date.of(2026, 9, 20) else panic("that's a date")
+  last = first.plus_days(steps.sum(step => step.wait) + last_wait) else panic("that's soon")
+  var text = "season {first} to {last}\n", accounts = List<Account>()
+  for it in Field.all {
+    text += "pasture {it.name} {it.hectares} ha {it.kg_per_ha} kg/ha rest {it.rest} owed {it.owed}\n"
+    accounts.push(Account { grass_kg: it.hectares * it.kg_per_ha, owed_days: it.owed })
+  }
+
+  text += "herd red in alto 12 cows 8 calves\nherd black in cerro 5 cows\n"
+  days = first.through(last).map(date => rain.Day { date, mm: if date.day == 3 { 70 } else { 0 } })
+
+  // Each day's lines are written above those of the day before, so the book is never in order.
+  var model = Model.opening(), soil = Soil.at_season_start(), entries = ""
+  for today, day in days {
+    var reached = Field.all.filter(field => model.wanted_kg(field) > 0), lines = ""
+    for at, step in steps {
+      if steps[..=at].sum(it => it.wait) != today { continue }
+      line = model.apply(step.event) else continue
+      entered = day.date.plus_days(step.delay) else panic("that's soon")
+      lines += "{day.date} {line} entered {entered}\n"
+      reached += Field.all.filter(field => model.wanted_kg(field) > 0)
+    }
+
+    entries = lines + entries
+    swards = Field.all.map(it => Sward {
+      hectares: book.Tenths.units(it.hectares * 10),
+      kg: accounts[Int(it)].grass_kg,
+    })
+
+    model_day(edit accounts, model, reached, soil.grow(day, swards))
+  }
+
+  Outcome { book: book.parse(text + entries), days, model, accounts }
+}
+
+test "the new accounts and herds match the model" (steps: Steps, last_wait: Few) {
+  expected = modeled(steps, last_wait)
+  ranch = replay.replay(expected.book, expected.days)
+  expect ranch.accounts == expected.accounts
+  for name in Name.all {
+    herd = ranch.herds.by_name.get(name.name)
+    expect herd?.pasture == expected.model.field_of(name).map(field => Int(field))
+    for class in Class.all {
+      expect (herd.map(it => it.heads.of(class)) else 0) == expected.model.count(name, class.name)
+    }
+  }
+}
+
+test "each herd is sent only to rested ground that it has to itself" (
+  steps: Steps,
+  last_wait: Few,
+) {
+  expected = modeled(steps, last_wait)
+  ranch = replay.replay(expected.book, expected.days)
+  recommended = advice.recommend(ranch)
+  expect Set.of(recommended.keys()) == Set.of(ranch.herds.by_name.keys())
+
+  var taken = Set<Field>()
+  for _, given in recommended {
+    :move(to) = given else continue
+    for field in expected.model.walk_from(Field.all[to]) {
+      expect expected.accounts[Int(field)].owed_days == 0 and expected.model.wanted_kg(field) == 0
+      expect taken.add(field)
+    }
+  }
+}
+
+test "with no gates and nothing late, the two books agree" (steps: Steps, last_wait: Few) {
+  plain =
+    steps.filter(step => step.event is not :swing(_, _)).map(step => Step { ..step, delay: 0 })
+  season = modeled(plain, last_wait)
+  ranch = replay.replay(season.book, season.days)
+  closing = OldBook.replay_season(season.book, season.days)
+  expect closing.accounts == ranch.accounts and closing.skipped_lines.is_empty()
+  expect Map.of_pairs(closing.herds.map((name, it) => (name, it.herd))) == ranch.herds.by_name
+  expect Map.of_pairs(closing.herds.map((name, it) => (name, it.advice))) == advice.recommend(ranch)
+}
+
+test "the old book keeps every head, however muddled it gets" (steps: Steps, last_wait: Few) {
+  season = modeled(steps, last_wait)
+  heads = OldBook.replay_season(season.book, season.days).herds.map((_, it) => it.herd.heads)
+  expect Class.all.map(class => heads.sum(it => it.of(class))) == [17, 0, 0, 0, 8]
+}
