@@ -88,6 +88,7 @@ fn parse_season(words: [Str]) -> Season {
   ["season", first_word, "to", last_word] = words else fail mistake(season_form)
   first = parse_date(first_word)
   last = parse_date(last_word)
+  if first.year == 0 { fail mistake("there's no year 0") }  // Nor can Python hold such a date.
   if last < first { fail mistake("the season ends before it begins") }
   Season { first, last }
 }

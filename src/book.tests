@@ -62,6 +62,11 @@ test "a book has to begin with its season" {
   }
 }
 
+expect parse("season 0000-01-01 to 0000-01-02") fails BookError {
+  line: 1,
+  message: "there's no year 0",
+}
+
 test refusal {
   "season 2026-09-01 to 2026-09-30"                 => "a book has only one season"
   "pasture Bajo 1 ha 1 kg/ha rest 1"                => "there's already a pasture named Bajo"
