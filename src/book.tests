@@ -90,4 +90,8 @@ test refusal {
   "2026-09-09 move Cria to Bajo entered 2026-09-08" => "it can't have been entered before it happened"
   "2026-09-09 move Cria to Bajo entered 2026-12-01" => "accepted"
   "2026-09-09 open Bajo Bajo"                       => "a gate has to be between two pastures"
+  "2026-09-09 move Cria to Bajo entered 9/9"        => "expected a date such as 2026-09-01, but found 9/9"
 }
+
+expect refusal("2026-09-09 sell Cria").starts_with("expected `move HERD to PASTURE`")
+expect refusal("pasture Alto 80").starts_with("expected `pasture NAME")

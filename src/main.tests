@@ -94,9 +94,22 @@ test "bad input is named, and nothing is printed" with scenarios {
       == refused(1, "book: line 6: no pasture named Z is listed above this line")
     expect compare("{small_ranch}\n2026-10-02 split Lote from Cria 31 cows")
       == refused(1, "book: line 6: Cria has only 30 cows on that day")
+    expect compare("{small_ranch}\n2026-10-02 split Lote from Cria 30 cows")
+      == refused(1, "book: line 6: the split would leave no cattle in Cria")
+    expect compare("{small_ranch}\n2026-10-02 split Cria from Cria 1 cow")
+      == refused(1, "book: line 6: there's already a herd named Cria on that day")
+    expect compare("{small_ranch}\n2026-10-02 mix Cria into Cria")
+      == refused(1, "book: line 6: Cria can't be mixed into itself")
     expect compare(small_ranch, "date,mm\n2026-10-02,1\n2026-10-02,2")
       == refused(1, "rain: 2026-10-02 is listed twice")
     expect run_command("book missing") == refused(2, "\"missing\": no such file or folder")
     expect run_command("book").exit_code == 2
+  })
+}
+
+test "an error in Python ends the run, and nothing is printed" with scenarios {
+  with_tool(() => {
+    OldBook.replay_season.answer_next(glue.LibraryError { message: "boom" })
+    expect compare(small_ranch) == refused(4, "the old book failed: boom")
   })
 }

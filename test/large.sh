@@ -1,0 +1,49 @@
+#!/bin/sh
+# Runs the built program, $PROGRAM, on a very large ranch, and on the largest numbers that it takes.
+set -eu
+
+python3 - <<'PYTHON'
+import datetime
+import random
+
+random.seed(1)
+first = datetime.date(2020, 1, 1)
+dates = [first + datetime.timedelta(days) for days in range(3653)]
+
+with open("rain", "w") as rain:
+    print("date,mm", *(f"{date},{random.randrange(60)}" for date in dates[::9]), sep="\n", file=rain)
+
+# Ten years of 500 pastures and 100 herds, with about 18,000 entries.
+with open("large", "w") as book:
+    print(f"season {first} to {dates[-1]}", file=book)
+    for at in range(500):
+        print(f"pasture p{at} {50 + at} ha 1500 kg/ha rest 30", file=book)
+    for at in range(100):
+        print(f"herd h{at} in p{at} 200 cows 100 calves", file=book)
+
+    open_gates = set()
+    for date in dates:
+        herd, host, gate = random.randrange(100), random.randrange(100), random.randrange(499)
+        late = date + datetime.timedelta(random.randrange(20))
+        print(f"{date} move h{herd} to p{random.randrange(500)} entered {late}", file=book)
+        print(f"{date} {'close' if gate in open_gates else 'open'} p{gate} p{gate + 1}", file=book)
+        open_gates ^= {gate}
+        print(f"{date} split draft from h{herd} 1 cow", file=book)
+        print(f"{date} move draft to p{gate}", file=book)
+        print(f"{date} mix draft into h{host}", file=book)
+
+with open("extreme", "w") as book:
+    print(f"season {first} to {dates[-1]}", file=book)
+    print("pasture vast 1000000 ha 50000 kg/ha rest 1000 owed 1000", file=book)
+    print("pasture tiny 0.1 ha 0 kg/ha rest 1000", file=book)
+    for at in range(100):
+        print(f"herd h{at} in tiny 10000000 cows 10000000 bulls", file=book)
+    print(f"{first} open vast tiny", file=book)
+PYTHON
+
+"$PROGRAM" large rain > out
+grep -qx 'Cattle: 20,000 cows, 10,000 calves' out
+
+"$PROGRAM" extreme rain > out
+grep -qx 'Cattle: 1,000,000,000 cows, 1,000,000,000 bulls' out
+grep -Eq '^ +new +hard +0 +2000 +in use, through a gate$' out
