@@ -24,3 +24,23 @@ SPEC.md is a short brief, so these were decided here. The owner may want them ot
 6. Grass grows by the old book's rule. With no open gates and no late entries, the two books agree.
 
 ## Other rules
+- A day goes: its entries, in the order of their lines; then growth; then grazing, where the cattle
+  are by then. Lines needn't be in order of date.
+- Only a whole day out of reach is a day of rest, so rest begins on the day after the cattle leave.
+  "Rested" counts such days in a row, within the season.
+- More grazing never shortens the rest that's owed. It adds to the earlier grazing until a rest is
+  finished, and counts by what the cattle wanted, even if the grass had run out.
+- If joined pastures are all bare, the cattle spread by area.
+- A split herd starts in its parent's pasture, and has to leave at least one animal behind. A mixed
+  herd goes to its host's pasture, and its name is free again. Herds that meet stay separate.
+- Gates aren't listed beforehand, and all are closed when the season opens. Opening one that's open,
+  or closing one that isn't, is refused, since it means that an entry is missing.
+- An entry that can't have happened on its day, or is dated outside the season, stops the run and
+  names its line. The old book skips one that doesn't fit its own herds, and never sees one that's
+  entered after the season. The report lists both.
+- The herd that eats the most chooses its move first, then by name. Two herds are never sent to the
+  same or joined pastures. Between equal feed, the longer rested wins, and then the first listed.
+- Names have to match exactly, with their capitals and accents.
+- Rain outside the season is ignored, and a date that's listed twice is refused.
+- Numbers are refused beyond 1,000,000 ha, 50,000 kg/ha, 1,000 days of rest, 10,000,000 head of a
+  class on a line, or 2,000 mm in a day. Areas and rain take one decimal, written with a point.
