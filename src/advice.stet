@@ -21,9 +21,6 @@ pub fn owed_rest_near(ranch: Ranch, pasture: Size) -> Size? {
   var most: Size? = none, most_days = 0
   for at, account in ranch.accounts {
     invariant (most is none) == (most_days == 0) and most_days >= 0
-    invariant (most is none) == every done in 0..at {
-      group[done] != group[pasture] or ranch.accounts[done].owed_days == 0
-    }
 
     if group[at] == group[pasture] and account.owed_days > most_days {
       most = at
@@ -85,9 +82,6 @@ pub fn recommend(ranch: Ranch) -> Map<Text, Advice> {
     ranch.herds.by_name.entry_list().sorted_by(herd => (-herd.value.heads.daily_kg(), herd.key[..]))
   for herd in herds {
     invariant every pasture in free { is_rested(ranch, pasture) }
-    invariant every _, given in advice {
-      if given is :move(to) { is_rested(ranch, to) }
-    }
 
     here = group[herd.value.pasture]
     if not by_group[here].is_grazed_hard

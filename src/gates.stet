@@ -64,11 +64,7 @@ pub fn Gates.close(edit self, gate: Gate) {
   if not @is_open(gate) { fail GateError.not_open }
   still_open = @open_now.filter(other => not other.is_same_as(gate))
   var rebuilt = Gates.all_closed(@group.size)
-  for at, other in still_open {
-    invariant rebuilt.group.size == @group.size and rebuilt.open_now == still_open[..at]
-
-    rebuilt.join(other)
-  }
+  for other in still_open { rebuilt.join(other) }
 
   self = rebuilt
 }

@@ -30,6 +30,7 @@ pub proof fn walks_are_within_reach(ranch: Ranch, name: Text, path: [Size]) {
   require is_walk(ranch.gates, path), ranch.herds.by_name.get(name)?.pasture == path[0]
   claim can_reach(ranch.herds, ranch.gates, path[path.size - 1])
 
+  // The walk ends in the group where it began, and that's the herd's.
   walk_stays_in_group(ranch.gates, path)
 }
 

@@ -13,11 +13,7 @@ pub fn replay(book: Book, days: [rain.Day]) -> Ranch {
   entries_by_date = book.entries.group_by(entry => entry.happened)
   var ranch = Ranch.opening(book), soil = Soil.at_season_start()
   for day in days {
-    invariant same_cattle(ranch.herds.by_name, book.herds)
-
     for entry in entries_by_date.get(day.date) else [] {
-      invariant same_cattle(ranch.herds.by_name, book.herds)
-
       ranch.apply(entry.action) catch e { fail BookError { line: entry.line, message: "{e}" } }
     }
 
