@@ -1,14 +1,19 @@
 import ./book
 
-// The advice after one day without growth. Home has no feed, so its herds have to move.
-fn advice_for(lines: [Text], home: Str = "800 kg/ha") -> Text {
+// The ranch after one day without growth.
+fn after_a_day(lines: [Text], home: Str) -> Ranch {
   season_book = book.parse(
     "season 2026-09-01 to 2026-09-01\npasture Home 10 ha {home} rest 30\n{lines.join("\n")}"
   )
   var ranch = Ranch.opening(season_book)
   for entry in season_book.entries { ranch.apply(entry.action) }
   ranch.end_day(List.filled(ranch.pastures.size, 0))
+  ranch
+}
 
+// Unless it's given more grass, Home has no feed, so its herds have to move.
+fn advice_for(lines: [Text], home: Str = "800 kg/ha") -> Text {
+  ranch = after_a_day(lines, home)
   recommend(ranch)
     .map((name, advice) => match advice {
       :stay => "{name} stays"
@@ -62,3 +67,80 @@ test "a herd isn't sent where there's less than a week's feed" {
 }
 
 expect advice_for([lush]) == ""
+
+fn pasture(name: Str, kg_per_ha: Int) -> Text { "pasture {name} 10 ha {kg_per_ha} kg/ha rest 30" }
+fn open(a: Str, b: Str) -> Text { "2026-09-01 open {a} {b}" }
+
+// The herd eats 50 kg from each today, which leaves 350 kg of feed in each, or 340.
+test "a herd stays while joined pastures have a week's feed between them" {
+  gate = each(open("Home", "Next"), open("Next", "Home"))
+  expect advice_for([pasture("Next", 840), lush, cria, gate], home: "840 kg/ha") == "Cria stays"
+  expect advice_for([pasture("Next", 839), lush, cria, gate], home: "839 kg/ha") == "Cria to Lush"
+}
+
+test "a herd's feed has to last for every herd that can reach it" {
+  gate = each(open("Home", "Next"), open("Next", "Home"))
+  others = [lush, fair, cria, "herd Alta in Next 10 cows", gate]
+  expect advice_for([pasture("Next", 880)] + others, home: "880 kg/ha") == "Alta stays, Cria stays"
+  expect advice_for([pasture("Next", 879)] + others, home: "879 kg/ha")
+    == "Alta to Lush, Cria to Fair"
+}
+
+test "short grass in one pasture takes nothing from the feed in the next" {
+  expect advice_for([pasture("Next", 0), lush, cria, open("Home", "Next")], home: "880 kg/ha")
+    == "Cria stays"
+}
+
+// The herd wants 7,500 kg, and takes 6,000 or a little less from the one with the most grass.
+test "a herd leaves joined pastures if any one of them is grazed hard" {
+  gate = each(open("Home", "Next"), open("Next", "Home"))
+  others = ["pasture Big 100 ha 3000 kg/ha rest 30", "herd Cria in Home 750 cows", gate]
+  expect advice_for([pasture("Next", 5000)] + others, home: "20000 kg/ha") == "Cria to Big"
+  expect advice_for([pasture("Next", 20_000)] + others, home: "5000 kg/ha") == "Cria to Big"
+  expect advice_for([pasture("Next", 5010)] + others, home: "20000 kg/ha") == "Cria stays"
+}
+
+test "a herd is sent to joined pastures that have a week's feed between them" {
+  others = [cria, each(open("East", "West"), open("West", "East"))]
+  expect advice_for([pasture("East", 835), pasture("West", 835)] + others) == "Cria to East"
+  expect advice_for([pasture("East", 835), pasture("West", 834)] + others) == "Cria waits"
+}
+
+test "joined pastures are ranked by all the feed in them" {
+  others = [cria, each(open("East", "West"), open("West", "East"))]
+  expect advice_for([fair, pasture("East", 1150), pasture("West", 1151)] + others) == "Cria to East"
+  expect advice_for([pasture("East", 1150), pasture("West", 1149), fair] + others) == "Cria to Fair"
+}
+
+test "between equal feed, the longer rested wins, and then the first listed" {
+  west = pasture("West", 1500)
+  expect advice_for([pasture("East", 1500), west, cria]) == "Cria to East"
+
+  // East loses its day of rest, but is owed none.
+  crossing = [cria, open("Home", "East"), "2026-09-01 close Home East"]
+  expect advice_for([pasture("East", 1500), west] + crossing) == "Cria to West"
+  expect advice_for([pasture("East", 1501), west] + crossing) == "Cria to East"
+}
+
+test "a herd that stays or has to wait leaves the ground to a smaller one" {
+  toro = "herd Toro in Home 1 bull"
+  expect advice_for([pasture("Thin", 869), cria, toro]) == "Cria waits, Toro to Thin"
+  expect advice_for([fair, lush, "herd Cria in Fair 10 cows", toro]) == "Cria stays, Toro to Lush"
+}
+
+// A, B and C are joined, and are owed these days. Home is owed more, but is behind a closed gate.
+fn most_owed(a: Int, b: Int, c: Int) -> Text {
+  joined =
+    [("A", a), ("B", b), ("C", c)].map(((name, days)) => { "{pasture(name, 900)} owed {days + 1}" })
+  ranch = after_a_day(joined + [cria, open("A", "B"), open("C", "B")], "800 kg/ha")
+  owed_rest_near(ranch, 2).map(at => ranch.pastures[at].name) else "none"
+}
+
+test most_owed {
+  0, 0, 0 => "none"
+  0, 0, 1 => "C"
+  9, 5, 2 => "A"
+  5, 9, 7 => "B"
+  2, 5, 9 => "C"
+  9, 0, 9 => "A"
+}

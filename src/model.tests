@@ -2,7 +2,7 @@
 // rules in README.md and NOTES.md. It calls none of the program's rules but Python's growth.
 import time
 import ./accounts { Account }
-import ./advice
+import ./advice { Advice }
 import ./book { Book }
 import ./cattle { Class }
 import ./old_book { OldBook, Soil, Sward }
@@ -141,6 +141,41 @@ fn model_day(edit accounts: List<Account>, model: Model, reached: [Field], grown
   }
 }
 
+// The feed in this field and in those that are open to it.
+fn Model.feed_kg(self, field: Field, accounts: [Account]) -> Int {
+  @walk_from(field).sum(it => max(0, accounts[Int(it)].grass_kg - 800 * it.hectares))
+}
+
+fn Model.eats_kg(self, herd: Name) -> Int {
+  @animals.filter(animal => animal.herd == herd).sum(animal => animal.eats_kg)
+}
+
+fn Model.next_moves(self, accounts: [Account]) -> Map<Text, Advice> {
+  var moves = Map<Text, Advice>(), taken = List<Field>()
+  for herd in [Name.black, :red, :white].sorted_by(it => -@eats_kg(it)) {
+    here = @field_of(herd) else continue
+    is_grazed_hard = @walk_from(here).any(it => accounts[Int(it)].grazed_kg >= 600 * it.hectares)
+    if not is_grazed_hard and @feed_kg(here, accounts) >= 7 * @wanted_kg(here) {
+      moves[herd.name] = :stay
+      continue
+    }
+
+    choices = Field.all
+      .filter(field => @walk_from(field).all(it => accounts[Int(it)].owed_days == 0))
+      .filter(field => not taken.has(field) and @feed_kg(field, accounts) >= 7 * @eats_kg(herd))
+      .sorted_by(field => -accounts[Int(field)].rested_days)
+      .sorted_by(field => -@feed_kg(field, accounts))
+    if choices.first() is some(best) {
+      moves[herd.name] = :move(Int(best))
+      taken += @walk_from(best)
+    } else {
+      moves[herd.name] = :nowhere_to_go
+    }
+  }
+
+  moves
+}
+
 data Outcome { book: Book, days: List<rain.Day>, model: Model, accounts: List<Account> }
 
 // Writes a book of the steps that can happen, and replays them in the model.
@@ -191,6 +226,12 @@ test "the new accounts and herds match the model" (steps: Steps, last_wait: Few)
       expect (herd.map(it => it.heads.of(class)) else 0) == expected.model.count(name, class.name)
     }
   }
+}
+
+test "the next moves match the model" (steps: Steps, last_wait: Few) {
+  expected = modeled(steps, last_wait)
+  ranch = replay.replay(expected.book, expected.days)
+  expect advice.recommend(ranch) == expected.model.next_moves(expected.accounts)
 }
 
 test "each herd is sent only to rested ground that it has to itself" (
