@@ -38,6 +38,62 @@ test "a flood lasts no longer than a soaking" {
   }
 }
 
+// Lets a day pass, and returns what a hectare of the best grass grew. The sward is large enough
+// that rounding it to a kilogram hides nothing.
+fn growth_per_ha(edit soil: Soil, day: rain.Day) -> F64 {
+  F64(soil.grow(day, [Sward { hectares: 1_000_000, kg: 1500 * 1_000_000 }])[0]) / 1e6
+}
+
+// The kilograms that a hectare grows on wet soil, and the millimeters that the soil loses. Below
+// 50 mm both slow down in step with the water, so one dry day's fall in growth shows the loss.
+fn growth_and_loss(month: Int) -> (Text, Text) {
+  var soil = Soil.at_season_start()
+  best = growth_per_ha(edit soil, day_in(month, 0))
+  for _ in 0..10 { _ = growth_per_ha(edit soil, day_in(month, 0)) }
+  today = growth_per_ha(edit soil, day_in(month, 0))
+  tomorrow = growth_per_ha(edit soil, day_in(month, 0))
+  ("{best}", (50.0 * (1.0 - tomorrow / today)).to_fixed(2))
+}
+
+test growth_and_loss {
+  1  => ("18", "6.00")
+  2  => ("17", "5.20")
+  3  => ("15", "4.00")
+  4  => ("11", "2.60")
+  5  => ("7", "1.60")
+  6  => ("4", "1.10")
+  7  => ("4", "1.20")
+  8  => ("6", "1.80")
+  9  => ("12", "2.60")
+  10 => ("20", "3.70")
+  11 => ("23", "4.90")
+  12 => ("21", "5.80")
+}
+
+// January's growth on the last of some days, when it rains only on the first.
+fn january_growth(mm: rain.Millimeters, days: Int) -> Text {
+  var soil = Soil.at_season_start(), grown = growth_per_ha(edit soil, day_in(1, mm))
+  for _ in 1..days { grown = growth_per_ha(edit soil, day_in(1, 0)) }
+  grown.to_fixed(3)
+}
+
+// The soil opens with 60 mm, holds 100, and loses 6 a day. Growth is 18 times its share of 50 mm.
+test january_growth {
+  0, 2    => "18.000"
+  0, 3    => "17.280"
+  1.5, 3  => "17.820"
+  39, 10  => "16.200"
+  40, 10  => "16.560"
+  900, 10 => "16.560"
+}
+
+test "growth is rounded to the nearest kilogram, for the whole pasture" {
+  var soil = Soil.at_season_start()
+  swards = [Sward { hectares: 0.1, kg: 150 }, Sward { hectares: 2.4, kg: 3600 }]
+  expect soil.grow(day_in(11, 0), swards) == [2, 55]
+  expect soil.grow(day_in(1, 0), swards) == [2, 43]
+}
+
 // Twenty dry days, in which 30 cows want 300 kg a day. That's hard grazing for one pasture.
 fn old_replay(entries: [Text]) -> OldAccounts {
   opening = """

@@ -1,4 +1,5 @@
 import ./accounts { Account }
+import ./old_book { OldBook }
 
 // A dry October. The soil stays wet enough to grow 20 kg a hectare on each of the first three days.
 fn replayed(last_day: Str, entries: [Text]) -> Ranch {
@@ -17,6 +18,21 @@ test "the grass is what grew, less what was eaten" {
     Account { grass_kg: 15_000 + 3 * (200 - 300), grazed_kg: 900, owed_days: 30 },
     Account { grass_kg: 15_000 + 3 * 200, rested_days: 3, owed_days: 0 },
   ]
+}
+
+// The rain keeps the soil wet, and the grass never gets tall enough to shade itself.
+test "both books grow each day's grass by its own month" {
+  (first, last, kg_per_ha) = each(
+    ("2027-12-22", "2028-01-10", 10 * 21 + 10 * 18),
+    ("2028-02-20", "2028-03-05", 10 * 17 + 5 * 15),
+    ("2028-04-30", "2028-08-31", 11 + 31 * 7 + 30 * 4 + 31 * 4 + 31 * 6),
+  )
+  season_book = book.parse("season {first} to {last}\npasture A 10 ha 1200 kg/ha rest 30")
+  season = season_book.season
+  days = season.first.through(season.last).map(date => rain.Day { date, mm: 6 })
+  grown_kg = kg_per_ha * 10
+  expect replay(season_book, days).accounts[0].grass_kg == 12_000 + grown_kg
+  expect OldBook.replay_season(season_book, days).accounts[0].grass_kg == 12_000 + grown_kg
 }
 
 test "a move that's entered late counts from the day that it happened" {
