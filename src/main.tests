@@ -1,5 +1,6 @@
 // These tests run the real main on a simulated machine, with the real Python.
 import server/scenarios { CommandResult, run_command, write_file }
+import ./old_book { Soil }
 
 const spring_book: Str = embed "../example/spring.book"
 const spring_rain: Str = embed "../example/rain.csv"
@@ -78,6 +79,72 @@ test "herds that only one book has are shown, with the reason" with scenarios {
   })
 }
 
+test "a single day is called a day" with scenarios {
+  with_tool(() => {
+    lines = report_lines("""
+      season 2026-10-01 to 2026-10-03
+      pasture A 10 ha 800 kg/ha rest 30
+      pasture B 10 ha 1500 kg/ha rest 1
+      herd Cria in A 30 cows
+      2026-10-01 split Lote from Cria 1 cow entered 2026-10-02
+      2026-10-01 mix Lote into Cria entered 2026-10-03
+      2026-10-03 open A B
+      """)
+    expect lines.has("Cria old A 30 cows B? NO: it's owed 1 day of rest")
+    expect lines.has("line 5 2026-10-01 split Lote from Cria counted 1 day late")
+
+    // What's entered on the last day is still within the season.
+    expect lines.has("line 6 2026-10-01 mix Lote into Cria counted 2 days late")
+  })
+}
+
+test "each book's rows show its own herds, in order of name" with scenarios {
+  with_tool(() => {
+    lines = report_lines("""
+      season 2026-10-01 to 2026-10-01
+      pasture A 10 ha 1500 kg/ha rest 30
+      pasture B 10 ha 1500 kg/ha rest 30
+      herd Toros in A 2 bulls
+      2026-10-01 split Lote from Toros 1 bull entered 2026-10-02
+      2026-10-01 move Toros to B entered 2026-10-02
+      2026-10-01 move Lote to B entered 2026-10-02
+      """)
+    expect lines[3..21] == [
+      "Grass, in kg of dry matter a hectare",
+      "Pasture Old New Difference",
+      "A 1517 1520 +3",
+      "B 1520 1517 -3",
+      "",
+      "Rest, in days",
+      "Pasture Book Grazed Rested Owed Ready",
+      "A old light 0 30 in use",
+      "new - 0 0 now",
+      "B old - 1 0 now",
+      "new light 0 30 in use",
+      "",
+      "Next moves (follow the new book)",
+      "Herd Book In Cattle Next move",
+      "Lote old - no such herd",
+      "new B 1 bull stay",
+      "Toros old A 2 bulls stay",
+      "new B 1 bull stay",
+    ]
+  })
+}
+
+test "a single kilogram shows, as grazing and as a difference" with scenarios {
+  with_tool(() => {
+    lines = report_lines("""
+      season 2026-10-01 to 2026-10-01
+      pasture A 1 ha 1500 kg/ha rest 30
+      pasture B 1 ha 500 kg/ha rest 30
+      herd Guacho in A 1 calf
+      2026-10-01 open A B
+      """)
+    expect lines.has("A 1516 1517 +1") and lines.has("new light 0 30 in use, through a gate")
+  })
+}
+
 test "a book with nothing in it but a season" with scenarios {
   with_tool(() => {
     expect report_lines("season 2026-10-01 to 2026-10-01").has("No cattle")
@@ -111,5 +178,8 @@ test "an error in Python ends the run, and nothing is printed" with scenarios {
   with_tool(() => {
     OldBook.replay_season.answer_next(glue.LibraryError { message: "boom" })
     expect compare(small_ranch) == refused(4, "the old book failed: boom")
+
+    Soil.grow.answer_next(glue.LibraryError { message: "no growth" })
+    expect compare(small_ranch) == refused(4, "the old book failed: no growth")
   })
 }
