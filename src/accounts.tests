@@ -45,3 +45,5 @@ test "a little grazing doesn't cancel a long rest that's owed from last season" 
   account.record(bajo, :grazed(1))
   expect account.owed_days == 90
 }
+
+expect kg_on(0.1, 19) == 1 and per_ha(0.3, 2) == 6

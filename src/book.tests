@@ -95,3 +95,22 @@ test refusal {
 
 expect refusal("2026-09-09 sell Cria").starts_with("expected `move HERD to PASTURE`")
 expect refusal("pasture Alto 80").starts_with("expected `pasture NAME")
+
+// The largest number of each kind is accepted, and the next is refused.
+test refusal {
+  "pasture Alto 1000000 ha 50000 kg/ha rest 1000 owed 1000" => "accepted"
+  "pasture Alto 1000000.1 ha 1 kg/ha rest 1"                => "an area has to be from 0.1 to 1000000, with at most one decimal, but is 1000000.1"
+  "pasture Alto 1 ha 50001 kg/ha rest 1"                    => "the grass has to be a whole number from 0 to 50000, but is 50001"
+  "pasture Alto 1 ha 1 kg/ha rest 1001"                     => "the rest has to be a whole number from 1 to 1000, but is 1001"
+  "pasture Alto 1 ha 1 kg/ha rest 1 owed 1001"              => "the rest owed has to be a whole number from 0 to 1000, but is 1001"
+  "herd Lote in Bajo 10000000 cows"                         => "accepted"
+  "herd Lote in Bajo 10000001 cows"                         => "a head count has to be a whole number from 1 to 10000000, but is 10000001"
+}
+
+expect refusal("herd Lote in Bajo 2 cows 1 bull 3 cows") == "cows are counted twice"
+
+test "names have to match exactly" {
+  name = each("cañada", "Canada", "Cañad")
+  expect refusal("herd Lote in {name} 1 cow") == "no pasture named {name} is listed above this line"
+  expect refusal("pasture {name} 1 ha 1 kg/ha rest 1") == "accepted"
+}

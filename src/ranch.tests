@@ -49,6 +49,13 @@ test "when every pasture is bare, the cattle spread by area" {
   expect ranch.grazed() == [50, 50, 200]
 }
 
+test "a single kilogram of grass is enough to draw all the cattle" {
+  var ranch = three_pastures([0, 0, 0])
+  ranch.apply(:open(a_b))
+  ranch.end_day([0, 1, 0])
+  expect ranch.grazed() == [0, 300, 0]
+}
+
 test "a gate between two empty pastures doesn't disturb their rest" {
   var ranch = three_pastures([1000, 1000, 1000])
   ranch.pass_day([:open(b_c)])
