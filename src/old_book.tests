@@ -1,6 +1,7 @@
 // These tests call the real Python.
 import time { Date }
 import ./cattle { Heads }
+import ./replay
 
 fn day_in(month: Int, mm: rain.Millimeters) -> rain.Day {
   rain.Day { date: Date.of(2026, month, 1) else panic("that's a month"), mm }
@@ -87,6 +88,12 @@ test january_growth {
   900, 10 => "16.560"
 }
 
+test "grass stops growing just at the ceiling" {
+  var soil = Soil.at_season_start()
+  swards = [3499, 3500].map(kg_per_ha => Sward { hectares: 1500, kg: kg_per_ha * 1500 })
+  expect soil.grow(day_in(10, 0), swards) == [20, 0]
+}
+
 test "growth is rounded to the nearest kilogram, for the whole pasture" {
   var soil = Soil.at_season_start()
   swards = [Sward { hectares: 0.1, kg: 150 }, Sward { hectares: 2.4, kg: 3600 }]
@@ -131,4 +138,60 @@ test "the old book skips a late move of a herd that has since been mixed away" {
   ])
   expect closing.skipped_lines == [7] and closing.accounts[1].rested_days == 20
   expect closing.herds.map((_, it) => it.herd) == [Herd { pasture: 0, heads: Heads { cows: 30 } }]
+}
+
+// Each of these can happen, but only after the entry on the line before, which is entered later.
+test "the old book skips a split that doesn't fit its herds, and changes nothing" {
+  lote = "2026-10-01 split Lote from Cria 10 cows"
+  late_mix = "2026-10-02 mix Lote into Cria entered 2026-10-21"
+  split = each("Lote from Cria 1 cow", "Punta from Cria 20 cows", "Punta from Cria 21 cows")
+  closing = old_replay([lote, late_mix, "2026-10-03 split {split}"])
+  expect closing == OldAccounts { ..old_replay([lote]), skipped_lines: [7] }
+}
+
+expect old_replay(["2026-10-02 mix Cria into Cria"]).skipped_lines == [5]
+
+// Replays one day in both books, expects them to agree, and returns the advice for each herd.
+fn agreed_advice(lines: [Text]) -> Map<Text, Advice> {
+  season_book = book.parse("season 2026-10-01 to 2026-10-01\n{lines.join("\n")}")
+  days = rain.parse("date,mm", season_book.season)
+  closing = OldBook.replay_season(season_book, days)
+  ranch = replay.replay(season_book, days)
+  expect closing.accounts == ranch.accounts
+
+  recommended = advice.recommend(ranch)
+  expect Map.of_pairs(closing.herds.map((name, it) => (name, it.advice))) == recommended
+  recommended
+}
+
+// The area is a hectare at most, so no kilogram of feed is stepped over.
+test "the two books agree on just how much feed is enough" {
+  area = each("0.9", "1")
+  var seen = List<Advice>()
+  for kg_per_ha in 800..830 {
+    for herd_in in ["A", "B"] {
+      recommended = agreed_advice([
+        "pasture A {area} ha {kg_per_ha} kg/ha rest 30",
+        "pasture B 1 ha 0 kg/ha rest 30",
+        "herd Guacho in {herd_in} 1 calf",
+      ])
+      seen.extend(recommended.values())
+    }
+  }
+
+  expect seen.has(:stay) and seen.has(:move(0)) and seen.has(:nowhere_to_go)
+}
+
+// All three have too much grass to grow, so their feed stays equal.
+test "the two books agree on ties, between pastures and between herds" {
+  ground = ["A", "B", "C"].map(name => "pasture {name} 10 ha 4000 kg/ha rest 30")
+  recommended = agreed_advice(
+    ground + [
+      "pasture Bare 10 ha 0 kg/ha rest 30",
+      "herd Zaina in A 6 cows",
+      "herd Baya in Bare 5 bulls",
+      "2026-10-01 move Zaina to Bare",
+    ]
+  )
+  expect recommended.get("Baya") == :move(1) and recommended.get("Zaina") == :move(2)
 }
