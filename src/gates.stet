@@ -4,6 +4,8 @@
 pub data Gate { a: Size, b: Size }
 
 pub fn Gate.is_same_as(self, other: Gate) -> Bool {
+  claim result == (min(@a, @b) == min(other.a, other.b) and max(@a, @b) == max(other.a, other.b))
+
   self == other or self == Gate { a: other.b, b: other.a }
 }
 
@@ -11,6 +13,18 @@ pub fn Gate.is_same_as(self, other: Gate) -> Bool {
 pub type Gates { pub readonly open_now: List<Gate>, pub readonly group: List<Size> }
   claim every label in @group { label < @group.size }
   claim every gate in @open_now { joins(@group, gate) }
+  claim every a in 0..@group.size {
+    every b in 0..@group.size { (@group[a] == @group[b]) == are_joined(@open_now, a, b) }
+  }
+
+// Whether there's a way from one pasture to the other: without the last gate, or else through it.
+pub spec fn are_joined(open: [Gate], a: Int, b: Int) -> Bool {
+  gate = open.last() else return a == b
+  others = open[..open.size - 1]
+  are_joined(others, a, b)
+    or (are_joined(others, a, gate.a) and are_joined(others, gate.b, b))
+    or (are_joined(others, a, gate.b) and are_joined(others, gate.a, b))
+}
 
 spec fn joins(group: [Size], gate: Gate) -> Bool {
   gate.a < group.size and gate.b < group.size and group[gate.a] == group[gate.b]
@@ -31,7 +45,11 @@ pub fn Gates.all_closed(pasture_count: Size) -> Gates {
   Gates { open_now: [], group: List.filled_by(pasture_count, pasture => pasture) }
 }
 
-pub fn Gates.is_open(self, gate: Gate) -> Bool { @open_now.any(other => other.is_same_as(gate)) }
+pub fn Gates.is_open(self, gate: Gate) -> Bool {
+  claim result == (@open_now.has(gate) or @open_now.has(Gate { a: gate.b, b: gate.a }))
+
+  @open_now.any(other => other.is_same_as(gate))
+}
 
 fn Gates.join(edit self, gate: Gate) {
   require gate.a < @group.size, gate.b < @group.size
@@ -47,7 +65,7 @@ pub fn Gates.open(edit self, gate: Gate) {
   require gate.a < @group.size, gate.b < @group.size
   claim @group.size == old @group.size
   claim succeeds == not (old self).is_open(gate)
-  claim if succeeds { @open_now == old @open_now + [gate] }
+  claim if succeeds { @open_now == old @open_now + [gate] } else { self == old self }
 
   if @is_open(gate) { fail GateError.already_open }
   @join(gate)
@@ -59,6 +77,8 @@ pub fn Gates.close(edit self, gate: Gate) {
   claim succeeds == (old self).is_open(gate)
   claim if succeeds {
     @open_now == (old @open_now).filter(other => not other.is_same_as(gate))
+  } else {
+    self == old self
   }
 
   if not @is_open(gate) { fail GateError.not_open }

@@ -35,12 +35,77 @@ pub spec fn same_cattle(a: Map<Text, Herd>, b: Map<Text, Herd>) -> Bool {
   every class: Class { head_count(a, class) == head_count(b, class) }
 }
 
+// Where a herd is, or none if there's no such herd.
+pub spec fn place(herds: Map<Text, Herd>, name: Text) -> Size? { herds.get(name)?.pasture }
+
+// A herd that doesn't exist has no cattle.
+pub spec fn count(herds: Map<Text, Herd>, name: Text, class: Class) -> Int {
+  if herds.get(name) is some(herd) { herd.heads.of(class) } else { 0 }
+}
+
+pub spec fn is_moved(
+  before: Map<Text, Herd>,
+  after: Map<Text, Herd>,
+  name: Text,
+  to: Size,
+) -> Bool {
+  place(after, name) == to
+    and after.get(name)?.heads == before.get(name)?.heads
+    and every other: Text { other == name or after.get(other) == before.get(other) }
+}
+
+// The new name is free, and the herd has all the cattle that are drawn out, and at least one more.
+pub spec fn can_split(herds: Map<Text, Herd>, name: Text, new_name: Text, heads: Heads) -> Bool {
+  herds.get(name) is some(herd)
+    and not herds.has(new_name)
+    and herd.heads != heads
+    and every class: Class { heads.of(class) <= herd.heads.of(class) }
+}
+
+pub spec fn is_split(
+  before: Map<Text, Herd>,
+  after: Map<Text, Herd>,
+  name: Text,
+  new_name: Text,
+  heads: Heads,
+) -> Bool {
+  place(after, name) == place(before, name)
+    and place(after, new_name) == place(before, name)
+    and after.get(new_name)?.heads == heads
+    and (every class: Class {
+      count(after, name, class) == count(before, name, class) - heads.of(class)
+    })
+    and every other: Text {
+      other == name or other == new_name or after.get(other) == before.get(other)
+    }
+}
+
+pub spec fn is_mixed(
+  before: Map<Text, Herd>,
+  after: Map<Text, Herd>,
+  name: Text,
+  into: Text,
+) -> Bool {
+  not after.has(name)
+    and place(after, into) == place(before, into)
+    and (every class: Class {
+      count(after, into, class) == count(before, into, class) + count(before, name, class)
+    })
+    and every other: Text {
+      other == name or other == into or after.get(other) == before.get(other)
+    }
+}
+
 fn Herds.named(self, name: Str) -> Herd { @by_name.get(name) else fail HerdError.unknown(name) }
 
 pub fn Herds.move(edit self, name: Str, to: Size) {
   claim same_cattle(@by_name, old @by_name)
   claim succeeds == (old @by_name).has(name)
-  claim if succeeds { @by_name.get(name)?.pasture == to }
+  claim if succeeds {
+    is_moved(old @by_name, @by_name, name, to)
+  } else {
+    identical(self, old self)
+  }
 
   @by_name[name] = Herd { ..@named(name), pasture: to }
 }
@@ -48,7 +113,8 @@ pub fn Herds.move(edit self, name: Str, to: Size) {
 // Draws `heads` out of a herd to make a new one, in the same pasture.
 pub fn Herds.split(edit self, name: Str, new_name: Str, heads: Heads) {
   claim same_cattle(@by_name, old @by_name)
-  claim if succeeds { @by_name.get(new_name)?.heads == heads }
+  claim succeeds == can_split(old @by_name, name, new_name, heads)
+  claim if succeeds { is_split(old @by_name, @by_name, name, new_name, heads) }
   claim if fails { identical(self, old self) }
 
   herd = @named(name)
@@ -64,7 +130,11 @@ pub fn Herds.split(edit self, name: Str, new_name: Str, heads: Heads) {
 pub fn Herds.mix(edit self, name: Str, into: Str) {
   claim same_cattle(@by_name, old @by_name)
   claim succeeds == (name != into and (old @by_name).has(name) and (old @by_name).has(into))
-  claim if succeeds { not @by_name.has(name) } else { identical(self, old self) }
+  claim if succeeds {
+    is_mixed(old @by_name, @by_name, name, into)
+  } else {
+    identical(self, old self)
+  }
 
   joining = @named(name)
   host = @named(into)

@@ -2,7 +2,7 @@
 import ./accounts { Account, Usage }
 import ./book { Action, Book, Pasture }
 import ./gates { Gates, is_walk, walk_stays_in_group }
-import ./herds { Herds, same_cattle }
+import ./herds { Herds, can_split, is_mixed, is_moved, is_split, same_cattle }
 
 // Each list has an item for each pasture.
 pub type Ranch {
@@ -54,7 +54,13 @@ fn within_reach(herds: Herds, gates: Gates) -> List<Bool> {
 }
 
 pub fn Ranch.opening(book: Book) -> Ranch {
-  claim identical(result.herds.by_name, book.herds)
+  claim identical(result.herds.by_name, book.herds) and result.gates.open_now.is_empty()
+  claim result.pastures == book.pastures
+  claim every at, pasture in book.pastures {
+    result.accounts[at].rested_days == 0
+      and result.accounts[at].owed_days == pasture.opening_owed_days
+      and result.reached_today[at] == can_reach(result.herds, result.gates, at)
+  }
 
   herds = Herds(book.herds)
   gates = Gates.all_closed(book.pastures.size)
@@ -67,11 +73,45 @@ pub fn Ranch.opening(book: Book) -> Ranch {
   }
 }
 
+pub spec fn can_happen(ranch: Ranch, action: Action) -> Bool {
+  herds = ranch.herds.by_name
+  match action {
+    :move(herd, _) => herds.has(herd)
+    :split(herd, new_herd, heads) => can_split(herds, herd, new_herd, heads)
+    :mix(herd, into) => herd != into and herds.has(herd) and herds.has(into)
+    :open(gate) => not ranch.gates.is_open(gate)
+    :close(gate) => ranch.gates.is_open(gate)
+  }
+}
+
 pub fn Ranch.apply(edit self, action: Action) {
+  claim succeeds == can_happen(old self, action)
+  claim if fails { identical(self, old self) }
   claim same_cattle(@herds.by_name, old @herds.by_name)
-  claim @accounts == old @accounts
+  claim @accounts == old @accounts and @pastures == old @pastures
+
+  // It leaves the herds and the gates as it says, and changes nothing else about them.
+  claim if succeeds {
+    spec before = old @herds.by_name
+    match action {
+      :move(herd, to) => is_moved(before, @herds.by_name, herd, to)
+      :split(herd, new_herd, heads) => is_split(before, @herds.by_name, herd, new_herd, heads)
+      :mix(herd, into) => is_mixed(before, @herds.by_name, herd, into)
+      :open(_) | :close(_) => identical(@herds.by_name, before)
+    }
+  }
+
+  claim if succeeds {
+    spec before = old @gates.open_now
+    match action {
+      :open(gate) => @gates.open_now == before + [gate]
+      :close(gate) => @gates.open_now == before.filter(other => not other.is_same_as(gate))
+      :move(_, _) | :split(_, _, _) | :mix(_, _) => @gates.open_now == before
+    }
+  }
+
   claim every pasture in 0..@pastures.size {
-    if (old @reached_today)[pasture] { @reached_today[pasture] }
+    @reached_today[pasture] == ((old @reached_today)[pasture] or can_reach(@herds, @gates, pasture))
   }
 
   match action {
