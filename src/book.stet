@@ -38,6 +38,10 @@ pub data Book {
   entries: List<Entry> = [],       // in the order of their lines
 }
 
+pub spec fn Book.is_within_season(self) -> Bool {
+  every entry in @entries { @season.first <= entry.happened <= @season.last }
+}
+
 pub data BookError { line: Size, message: Text }
 
 BookError is Shown {
@@ -52,8 +56,12 @@ fn mistake(take message: Text) -> Mistake { Mistake { message } }
 const season_form = "the book has to begin with `season FIRST-DAY to LAST-DAY`"
 
 pub fn parse(text: Str) -> Book {
+  claim if succeeds { result.is_within_season() }
+
   var so_far: Book? = none
   for index, line in text.trim_prefix("\u{feff}").lines() {
+    invariant if so_far is some(book) { book.is_within_season() }
+
     words = line.cut('#').0.words().list()
     if words.is_empty() { continue }
 
@@ -174,6 +182,8 @@ fn Book.parse_entry(self, line: Size, happened: Date, words: [Str]) -> Entry {
 }
 
 fn Book.add_line(edit self, line: Size, words: [Str]) {
+  claim if (old self).is_within_season() { @is_within_season() }
+
   match words {
     ["season", ..] => fail mistake("a book has only one season")
     ["pasture", ..] => {

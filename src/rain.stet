@@ -16,8 +16,15 @@ ListedTwice is Shown {
   fn text(self) -> Text { "{@date} is listed twice" }
 }
 
+pub spec fn is_every_day(days: [Day], season: Season) -> Bool {
+  days.size == time.days_between(season.first, season.last) + 1
+    and every at, day in days { time.days_between(season.first, day.date) == at }
+}
+
 // Returns every day of the season, in order. A day that the record leaves out was dry.
 pub fn parse(text: Str, season: Season) -> List<Day> {
+  claim if succeeds { is_every_day(result, season) }
+
   var readings = Map<Date, Millimeters>()
   for day in csv.decode<Day>(text, ',', csv.RecordOptions { trim_cells: true }) {
     if readings.has(day.date) { fail ListedTwice { date: day.date } }

@@ -14,6 +14,7 @@ pub type Ranch {
 }
   claim @gates.group.size == @pastures.size
   claim @accounts.size == @pastures.size and @reached_today.size == @pastures.size
+  claim every _, herd in @herds.by_name { herd.pasture < @pastures.size }
   claim every pasture in 0..@pastures.size {
     if can_reach(@herds, @gates, pasture) { @reached_today[pasture] }
   }
@@ -37,6 +38,7 @@ pub proof fn walks_are_within_reach(ranch: Ranch, name: Text, path: [Size]) {
 // Whether cattle can reach each pasture.
 fn within_reach(herds: Herds, gates: Gates) -> List<Bool> {
   claim result.size == gates.group.size
+  claim every _, herd in herds.by_name { herd.pasture < gates.group.size }
   claim every pasture in 0..result.size { result[pasture] == can_reach(herds, gates, pasture) }
 
   var is_stocked = List.filled(gates.group.size, false)
@@ -184,6 +186,9 @@ pub fn Ranch.end_day(edit self, grown_kg: [Size]) {
   claim every at in 0..@pastures.size {
     if can_reach(@herds, @gates, at) { @accounts[at].owed_days >= @pastures[at].rest_days }
   }
+
+  // Tomorrow begins with only those pastures reached.
+  claim every at in 0..@pastures.size { @reached_today[at] == can_reach(@herds, @gates, at) }
 
   for at, kg in grown_kg { @accounts[at].grass_kg += kg }
 

@@ -1,0 +1,115 @@
+// What the foreman's book says, for claims to hold the replay to. Nothing here is ever run, and
+// nothing here reads the day on which an entry was written down.
+import time { Date }
+import ./book { Action, Book, Entry }
+import ./cattle { Class }
+import ./gates { Gate, are_joined }
+import ./herds
+import ./rain
+import ./ranch { Ranch, can_reach }
+
+// What happened on one day, in the order of the lines.
+pub spec fn actions_on(book: Book, date: Date) -> [Action] {
+  book.entries.filter(entry => entry.happened == date).map(entry => entry.action)
+}
+
+pub spec fn actions_during(book: Book, days: [rain.Day]) -> [Action] {
+  day = days.last() else return []
+  actions_during(book, days[..days.size - 1]) + actions_on(book, day.date)
+}
+
+// Where a herd is after these actions, or none if there's no such herd by then.
+pub spec fn place_after(book: Book, actions: [Action], name: Text) -> Size? {
+  action = actions.last() else return herds.place(book.herds, name)
+  earlier = actions[..actions.size - 1]
+  match action {
+    :move(herd, to) if name == herd => to
+    :split(herd, new_herd, _) if name == new_herd => place_after(book, earlier, herd)
+    :mix(herd, _) if name == herd => none
+    else => place_after(book, earlier, name)
+  }
+}
+
+pub spec fn count_after(book: Book, actions: [Action], name: Text, class: Class) -> Int {
+  action = actions.last() else return herds.count(book.herds, name, class)
+  earlier = actions[..actions.size - 1]
+  before = count_after(book, earlier, name, class)
+  match action {
+    :split(herd, _, heads) if name == herd => before - heads.of(class)
+    :split(_, new_herd, heads) if name == new_herd => heads.of(class)
+    :mix(herd, _) if name == herd => 0
+    :mix(herd, into) if name == into => before + count_after(book, earlier, herd, class)
+    else => before
+  }
+}
+
+pub spec fn open_after(actions: [Action]) -> [Gate] {
+  action = actions.last() else return []
+  before = open_after(actions[..actions.size - 1])
+  match action {
+    :open(gate) => before + [gate]
+    :close(gate) => before.filter(other => not other.is_same_as(gate))
+    else => before
+  }
+}
+
+// The ranch has just the herds and the open gates that these actions leave.
+pub spec fn stands_after(ranch: Ranch, book: Book, actions: [Action]) -> Bool {
+  ranch.gates.open_now == open_after(actions)
+    and (every name: Text {
+      herds.place(ranch.herds.by_name, name) == place_after(book, actions, name)
+    })
+    and every name: Text {
+      every class: Class {
+        herds.count(ranch.herds.by_name, name, class) == count_after(book, actions, name, class)
+      }
+    }
+}
+
+pub spec fn is_in_reach_after(book: Book, actions: [Action], pasture: Int) -> Bool {
+  any name: Text {
+    place_after(book, actions, name) is some(place)
+      and are_joined(open_after(actions), pasture, place)
+  }
+}
+
+// Whether cattle could reach the pasture before `later`, or after any one of those actions.
+pub spec fn is_reached_during(
+  book: Book,
+  earlier: [Action],
+  later: [Action],
+  pasture: Int,
+) -> Bool {
+  is_in_reach_after(book, earlier + later, pasture)
+    or (later.size > 0 and is_reached_during(book, earlier, later[..later.size - 1], pasture))
+}
+
+// The whole days in a row, up to the last of `days`, on which no cattle could reach the pasture.
+pub spec fn days_rested(book: Book, days: [rain.Day], pasture: Int) -> Int {
+  day = days.last() else return 0
+  earlier = days[..days.size - 1]
+  if is_reached_during(book, actions_during(book, earlier), actions_on(book, day.date), pasture) {
+    0
+  } else {
+    days_rested(book, earlier, pasture) + 1
+  }
+}
+
+// So the pastures that its cattle can reach are the ones that the book says they can.
+pub proof fn reach_is_as_written(ranch: Ranch, book: Book, actions: [Action]) {
+  require stands_after(ranch, book, actions)
+  claim every at in 0..ranch.pastures.size {
+    can_reach(ranch.herds, ranch.gates, at) == is_in_reach_after(book, actions, at)
+  }
+
+  prove every name, herd in ranch.herds.by_name { place_after(book, actions, name) == herd.pasture }
+}
+
+// No entry is left out or counted twice: just one of the season's days is its own.
+pub proof fn every_entry_has_one_day(book: Book, days: [rain.Day], entry: Entry) {
+  require rain.is_every_day(days, book.season), book.is_within_season(), book.entries.has(entry)
+
+  spec own = time.days_between(book.season.first, entry.happened)
+  claim 0 <= own < days.size
+  claim every at, day in days { (day.date == entry.happened) == (at == own) }
+}
