@@ -5,7 +5,8 @@ import ./old_book { Soil, Sward }
 import ./rain
 import ./ranch { Ranch }
 import ./written {
-  actions_during, actions_on, days_rested, is_in_reach_after, is_reached_during, stands_after,
+  actions_during, actions_on, days_rested, is_in_reach_after, is_reached_during, least_owed,
+  stands_after,
 }
 
 // `days` is every day of the season, in order. Each entry counts on the day that it happened, and
@@ -30,6 +31,11 @@ pub fn replay(book: Book, days: [rain.Day]) -> Ranch {
     every at, account in result.accounts { account.rested_days == days_rested(book, days, at) }
   }
 
+  // Rest that's owed is paid off only by whole days with no cattle in reach.
+  claim if succeeds {
+    every at, account in result.accounts { account.owed_days >= least_owed(book, days, at) }
+  }
+
   // A book is refused only for an entry that can't have happened, and no such entry is passed over.
   claim (fails BookError) == (Ranch.apply failed _)
 
@@ -42,6 +48,10 @@ pub fn replay(book: Book, days: [rain.Day]) -> Ranch {
     invariant stands_after(ranch, book, actions_during(book, days[..today]))
     invariant every at, account in ranch.accounts {
       account.rested_days == days_rested(book, days[..today], at)
+    }
+
+    invariant every at, account in ranch.accounts {
+      account.owed_days >= least_owed(book, days[..today], at)
     }
 
     invariant every at, is_reached in ranch.reached_today {

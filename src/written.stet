@@ -86,6 +86,8 @@ pub spec fn is_reached_during(
 
 // The whole days in a row, up to the last of `days`, on which no cattle could reach the pasture.
 pub spec fn days_rested(book: Book, days: [rain.Day], pasture: Int) -> Int {
+  claim result >= 0
+
   day = days.last() else return 0
   earlier = days[..days.size - 1]
   if is_reached_during(book, actions_during(book, earlier), actions_on(book, day.date), pasture) {
@@ -95,7 +97,21 @@ pub spec fn days_rested(book: Book, days: [rain.Day], pasture: Int) -> Int {
   }
 }
 
-// So the pastures that its cattle can reach are the ones that the book says they can.
+// The rest that a pasture would still be owed if all its grazing had been light.
+pub spec fn least_owed(book: Book, days: [rain.Day], pasture: Int) -> Int {
+  listed = book.pastures.get(pasture) else return 0
+  if days.is_empty() { return listed.opening_owed_days }
+  before = least_owed(book, days[..days.size - 1], pasture)
+  if is_in_reach_after(book, actions_during(book, days), pasture) {
+    max(before, listed.rest_days)
+  } else if days_rested(book, days, pasture) > 0 {
+    max(before - 1, 0)
+  } else {
+    before
+  }
+}
+
+// Cattle can reach just the pastures that the book says they can.
 pub proof fn reach_is_as_written(ranch: Ranch, book: Book, actions: [Action]) {
   require stands_after(ranch, book, actions)
   claim every at in 0..ranch.pastures.size {
