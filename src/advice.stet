@@ -1,7 +1,7 @@
 // Recommends each herd's next move, from the new accounts.
 import ./accounts { kg_on }
 import ./gates
-import ./ranch { Ranch }
+import ./ranch { Ranch, eaten_in }
 
 // Grass below this height is left for the plant to grow back from, and isn't counted as feed.
 pub const residual_kg_per_ha = 800
@@ -16,11 +16,25 @@ pub type Advice =
 pub fn owed_rest_near(ranch: Ranch, pasture: Size) -> Size? {
   require pasture < ranch.pastures.size
   claim (result is none) == is_rested(ranch, pasture)
+  claim if result is some(named) {
+    named < ranch.pastures.size
+      and is_joined(ranch, named, pasture)
+      and every other, account in ranch.accounts {
+        if is_joined(ranch, other, pasture) { account.owed_days <= ranch.accounts[named].owed_days }
+      }
+  }
 
   group = ranch.gates.group
   var most: Size? = none, most_days = 0
   for at, account in ranch.accounts {
     invariant (most is none) == (most_days == 0) and most_days >= 0
+    invariant if most is some(named) {
+      named < at and group[named] == group[pasture] and ranch.accounts[named].owed_days == most_days
+    }
+
+    invariant every other in 0..at {
+      if group[other] == group[pasture] { ranch.accounts[other].owed_days <= most_days }
+    }
 
     if group[at] == group[pasture] and account.owed_days > most_days {
       most = at
@@ -29,6 +43,10 @@ pub fn owed_rest_near(ranch: Ranch, pasture: Size) -> Size? {
   }
 
   most
+}
+
+spec fn is_joined(ranch: Ranch, a: Int, b: Int) -> Bool {
+  ranch.gates.group.get(a) == ranch.gates.group.get(b)
 }
 
 // No rest is owed to this pasture, or to any that's joined to it.
@@ -40,12 +58,49 @@ pub spec fn is_rested(ranch: Ranch, pasture: Int) -> Bool {
   }
 }
 
+// These three take their figures from README.md, and not from the code's constants.
+// The grass above 800 kg a hectare in a group of joined pastures.
+spec fn feed_in(ranch: Ranch, label: Int) -> Int {
+  range_list(0, ranch.pastures.size).sum(at => feed_from(ranch, label, at))
+}
+
+spec fn feed_from(ranch: Ranch, label: Int, at: Int) -> Int {
+  if ranch.gates.group.get(at) != label { return 0 }
+  max(ranch.accounts[at].grass_kg - 800 * ranch.pastures[at].hectares.units / 10, 0)
+}
+
+spec fn is_hard(ranch: Ranch, label: Int, at: Int) -> Bool {
+  ranch.gates.group.get(at) == label
+    and ranch.accounts[at].grazed_kg * 10 >= 600 * ranch.pastures[at].hectares.units
+}
+
+// Cattle here should move: some of their ground is grazed hard, or it won't feed them for a week.
+spec fn is_move_due(ranch: Ranch, pasture: Int) -> Bool {
+  label = ranch.gates.group.get(pasture) else return false
+  feed_in(ranch, label) < 7 * eaten_in(ranch.herds, ranch.gates, label)
+    or any at in 0..ranch.pastures.size { is_hard(ranch, label, at) }
+}
+
 // What each group of joined pastures has to offer, by its label.
 data Outlook { feed_kg: Size = 0, is_grazed_hard: Bool = false }
 
 fn outlooks(ranch: Ranch) -> List<Outlook> {
+  claim result.size == ranch.pastures.size
+  claim every label, outlook in result {
+    outlook.feed_kg == feed_in(ranch, label)
+      and outlook.is_grazed_hard == any at in 0..ranch.pastures.size { is_hard(ranch, label, at) }
+  }
+
   var by_group = List.filled(ranch.pastures.size, Outlook {})
   for at, pasture in ranch.pastures {
+    invariant every label, outlook in by_group {
+      outlook.feed_kg == range_list(0, at).sum(done => feed_from(ranch, label, done))
+    }
+
+    invariant every label, outlook in by_group {
+      outlook.is_grazed_hard == any done in 0..at { is_hard(ranch, label, done) }
+    }
+
     account = ranch.accounts[at]
     edit outlook = by_group[ranch.gates.group[at]]
     outlook.feed_kg += max(account.grass_kg - kg_on(pasture.hectares, residual_kg_per_ha), 0)
@@ -72,6 +127,12 @@ pub fn recommend(ranch: Ranch) -> Map<Text, Advice> {
     if advice is :move(to) { is_rested(ranch, to) }
   }
 
+  // Every herd gets advice, and is told to stay just when no move is due.
+  claim every name: Text { result.has(name) == ranch.herds.by_name.has(name) }
+  claim every name, herd in ranch.herds.by_name {
+    (result.get(name) == :stay) == not is_move_due(ranch, herd.pasture)
+  }
+
   group = ranch.gates.group
   by_group = outlooks(ranch)
   wanted_kg = ranch.wanted_by_group()
@@ -80,7 +141,15 @@ pub fn recommend(ranch: Ranch) -> Map<Text, Advice> {
   // The herd that eats the most chooses first.
   herds =
     ranch.herds.by_name.entry_list().sorted_by(herd => (-herd.value.heads.daily_kg(), herd.key[..]))
-  for herd in herds {
+  for turn, herd in herds {
+    invariant every name: Text {
+      advice.has(name) == any done in herds[..turn] { done.key == name }
+    }
+
+    invariant every done in herds[..turn] {
+      (advice.get(done.key) == :stay) == not is_move_due(ranch, done.value.pasture)
+    }
+
     invariant every pasture in free { is_rested(ranch, pasture) }
 
     here = group[herd.value.pasture]

@@ -29,7 +29,16 @@ pub fn Heads.of(self, class: Class) -> edit Size {
 
 pub fn Heads.is_empty(self) -> Bool { self == Heads {} }
 
-pub fn Heads.daily_kg(self) -> Size { Class.all.sum(class => @of(class) * class.daily_kg) }
+// What these cattle eat in a day, by the figures in README.md.
+pub spec fn Heads.eats_kg(self) -> Int {
+  10 * @cows + 12 * @bulls + 9 * @steers + 7 * @heifers + 4 * @calves
+}
+
+pub fn Heads.daily_kg(self) -> Size {
+  claim result == @eats_kg()
+
+  Class.all.sum(class => @of(class) * class.daily_kg)
+}
 
 pub fn Heads.plus(self, other: Heads) -> Heads {
   Heads {

@@ -138,8 +138,18 @@ fn share_out(wanted_kg: Size, weights: [Int]) -> List<Size> {
   shares.map(share => share.units)
 }
 
+// What all the herds in a group of joined pastures eat in a day.
+pub spec fn eaten_in(herds: Herds, gates: Gates, label: Int) -> Int {
+  herds.by_name.values().sum(herd => {
+    if gates.group.get(herd.pasture) == label { herd.heads.eats_kg() } else { 0 }
+  })
+}
+
 // What the cattle want in a day from each group of joined pastures, by its label.
 pub fn Ranch.wanted_by_group(self) -> List<Size> {
+  claim result.size == @pastures.size
+  claim every label, kg in result { kg == eaten_in(@herds, @gates, label) }
+
   var wanted_kg: List<Size> = List.filled(@pastures.size, 0)
   for _, herd in @herds.by_name {
     wanted_kg[@gates.group[herd.pasture]] += herd.heads.daily_kg()
