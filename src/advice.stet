@@ -1,4 +1,6 @@
 // Recommends each herd's next move, from the new accounts.
+part advice_rules
+
 import ./accounts { kg_on }
 import ./gates
 import ./ranch { Ranch, eaten_in }
@@ -58,29 +60,6 @@ pub spec fn is_rested(ranch: Ranch, pasture: Int) -> Bool {
   }
 }
 
-// These three take their figures from README.md, and not from the code's constants.
-// The grass above 800 kg a hectare in a group of joined pastures.
-spec fn feed_in(ranch: Ranch, label: Int) -> Int {
-  range_list(0, ranch.pastures.size).sum(at => feed_from(ranch, label, at))
-}
-
-spec fn feed_from(ranch: Ranch, label: Int, at: Int) -> Int {
-  if ranch.gates.group.get(at) != label { return 0 }
-  max(ranch.accounts[at].grass_kg - 800 * ranch.pastures[at].hectares.units / 10, 0)
-}
-
-spec fn is_hard(ranch: Ranch, label: Int, at: Int) -> Bool {
-  ranch.gates.group.get(at) == label
-    and ranch.accounts[at].grazed_kg * 10 >= 600 * ranch.pastures[at].hectares.units
-}
-
-// Cattle here should move: some of their ground is grazed hard, or it won't feed them for a week.
-spec fn is_move_due(ranch: Ranch, pasture: Int) -> Bool {
-  label = ranch.gates.group.get(pasture) else return false
-  feed_in(ranch, label) < 7 * eaten_in(ranch.herds, ranch.gates, label)
-    or any at in 0..ranch.pastures.size { is_hard(ranch, label, at) }
-}
-
 // What each group of joined pastures has to offer, by its label.
 data Outlook { feed_kg: Size = 0, is_grazed_hard: Bool = false }
 
@@ -112,6 +91,9 @@ fn outlooks(ranch: Ranch) -> List<Outlook> {
 
 fn rested_pastures(ranch: Ranch) -> List<Size> {
   claim every pasture in result { is_rested(ranch, pasture) }
+  claim every pasture in 0..ranch.pastures.size {
+    if is_rested(ranch, pasture) { result.has(pasture) }
+  }
 
   var rested = List<Size>()
   for at in 0..ranch.pastures.size {
@@ -133,6 +115,15 @@ pub fn recommend(ranch: Ranch) -> Map<Text, Advice> {
     (result.get(name) == :stay) == not is_move_due(ranch, herd.pasture)
   }
 
+  claim every name: Text { is_best(ranch, result, name) }
+
+  // Two herds never end up on the same ground.
+  claim every name, advice in result {
+    every other, other_advice in result {
+      if name != other and advice is :move(to) { not is_sent_near(ranch, other_advice, to) }
+    }
+  }
+
   group = ranch.gates.group
   by_group = outlooks(ranch)
   wanted_kg = ranch.wanted_by_group()
@@ -151,6 +142,24 @@ pub fn recommend(ranch: Ranch) -> Map<Text, Advice> {
     }
 
     invariant every pasture in free { is_rested(ranch, pasture) }
+    invariant every pasture in free {
+      every other: Text { not is_sent_near(ranch, advice.get(other), pasture) }
+    }
+
+    invariant every pasture in 0..ranch.pastures.size {
+      if is_rested(ranch, pasture) and not free.has(pasture) {
+        any other: Text { is_sent_near(ranch, advice.get(other), pasture) }
+      }
+    }
+
+    invariant every name: Text { is_best(ranch, advice, name) }
+
+    prove every done in herds[..turn] { chooses_before(ranch, done.key, herd.key) }
+    prove every name: Text {
+      if advice.has(name) { chooses_before(ranch, name, herd.key) }
+    }
+
+    prove eats_kg(ranch, herd.key) == herd.value.heads.eats_kg()
 
     here = group[herd.value.pasture]
     if not by_group[here].is_grazed_hard
