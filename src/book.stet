@@ -17,7 +17,7 @@ pub data Pasture {
   opening_kg_per_ha: Size,
   rest_days: Size,          // the rest that it needs after light grazing
   opening_owed_days: Size,  // the rest that it's still owed from last season
-} where rest_days >= 1
+} where rest_days >= 1 and not name.has(' ')
 
 // Herds go by name, since they come and go. Pastures go by their position in the book.
 pub type Action =
@@ -42,6 +42,12 @@ pub spec fn Book.is_within_season(self) -> Bool {
   every entry in @entries { @season.first <= entry.happened <= @season.last }
 }
 
+pub spec fn has_distinct_names(pastures: [Pasture]) -> Bool {
+  every a, pasture in pastures {
+    every b in 0..a { pastures[b].name != pasture.name }
+  }
+}
+
 pub data BookError { line: Size, message: Text }
 
 BookError is Shown {
@@ -56,11 +62,15 @@ fn mistake(take message: Text) -> Mistake { Mistake { message } }
 const season_form = "the book has to begin with `season FIRST-DAY to LAST-DAY`"
 
 pub fn parse(text: Str) -> Book {
-  claim if succeeds { result.is_within_season() }
+  claim if succeeds {
+    result.is_within_season() and has_distinct_names(result.pastures)
+  }
 
   var so_far: Book? = none
   for index, line in text.trim_prefix("\u{feff}").lines() {
-    invariant if so_far is some(book) { book.is_within_season() }
+    invariant if so_far is some(book) {
+      book.is_within_season() and has_distinct_names(book.pastures)
+    }
 
     words = line.cut('#').0.words().list()
     if words.is_empty() { continue }
@@ -183,6 +193,7 @@ fn Book.parse_entry(self, line: Size, happened: Date, words: [Str]) -> Entry {
 
 fn Book.add_line(edit self, line: Size, words: [Str]) {
   claim if (old self).is_within_season() { @is_within_season() }
+  claim if has_distinct_names(old @pastures) { has_distinct_names(@pastures) }
 
   match words {
     ["season", ..] => fail mistake("a book has only one season")

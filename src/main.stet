@@ -56,7 +56,7 @@ fn run(options: Options) {
 
   old_accounts = OldBook.replay_season(season_book, days) catch e { fail python_failed(e) }
 
-  comparison = Comparison { book: season_book, days, old_book: old_accounts, ranch }
+  comparison = Comparison(season_book, days, old_accounts, ranch)
   io.with_stdout(add => add("{comparison}")) catch e {
     fail Failure { trouble: :output_lost, message: "the output is incomplete: {e}" }
   }

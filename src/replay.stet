@@ -5,8 +5,7 @@ import ./old_book { Soil, Sward }
 import ./rain
 import ./ranch { Ranch }
 import ./written {
-  actions_during, actions_on, days_rested, is_in_reach_after, is_reached_during, least_owed,
-  stands_after,
+  actions_during, actions_on, is_in_reach_after, is_reached_during, is_replayed, stands_after,
 }
 
 // `days` is every day of the season, in order. Each entry counts on the day that it happened, and
@@ -15,25 +14,13 @@ pub fn replay(book: Book, days: [rain.Day]) -> Ranch {
   proved require rain.is_every_day(days, book.season)
   proved require book.is_within_season()
   claim if succeeds { same_cattle(result.herds.by_name, book.herds) }
+  claim if succeeds { is_replayed(result, book, days) }
 
   // Each day is grazed once, with the herds and gates as all that has happened by then leaves them.
   claim if succeeds { Ranch.end_day.calls.size == days.size }
   claim before Ranch.end_day(ranch, _) {
     Ranch.end_day.calls.size < days.size
       and stands_after(ranch, book, actions_during(book, days[..=Ranch.end_day.calls.size]))
-  }
-
-  claim if succeeds {
-    result.pastures == book.pastures and stands_after(result, book, actions_during(book, days))
-  }
-
-  claim if succeeds {
-    every at, account in result.accounts { account.rested_days == days_rested(book, days, at) }
-  }
-
-  // Rest that's owed is paid off only by whole days with no cattle in reach.
-  claim if succeeds {
-    every at, account in result.accounts { account.owed_days >= least_owed(book, days, at) }
   }
 
   // A book is refused only for an entry that can't have happened, and no such entry is passed over.
@@ -44,16 +31,7 @@ pub fn replay(book: Book, days: [rain.Day]) -> Ranch {
   proof written.reach_is_as_written(ranch, book, [])
   for today, day in days {
     invariant Ranch.end_day.calls.size == today
-    invariant ranch.pastures == book.pastures
-    invariant stands_after(ranch, book, actions_during(book, days[..today]))
-    invariant every at, account in ranch.accounts {
-      account.rested_days == days_rested(book, days[..today], at)
-    }
-
-    invariant every at, account in ranch.accounts {
-      account.owed_days >= least_owed(book, days[..today], at)
-    }
-
+    invariant is_replayed(ranch, book, days[..today])
     invariant every at, is_reached in ranch.reached_today {
       is_reached == is_in_reach_after(book, actions_during(book, days[..today]), at)
     }

@@ -2,15 +2,30 @@
 import time { Date }
 import unicode { format_table }
 import ./accounts { Account, per_ha }
-import ./advice { Advice }
-import ./book { Book, Entry, Pasture }
+import ./advice { Advice, is_rested }
+import ./book { Book, Entry, Pasture, has_distinct_names }
 import ./cattle { Heads }
 import ./old_book { OldAccounts }
 import ./rain
 import ./ranch { Ranch }
+import ./written { is_free_ground, is_replayed }
 
 // Both books, at the end of the season's last day.
-pub data Comparison { book: Book, days: List<rain.Day>, old_book: OldAccounts, ranch: Ranch }
+pub type Comparison { book: Book, days: List<rain.Day>, old_book: OldAccounts, ranch: Ranch }
+  claim rain.is_every_day(@days, @book.season) and is_replayed(@ranch, @book, @days)
+  claim has_distinct_names(@book.pastures)
+
+pub fn Comparison.new(
+  take book: Book,
+  take days: List<rain.Day>,
+  take old_book: OldAccounts,
+  take ranch: Ranch,
+) -> Comparison {
+  proved require rain.is_every_day(days, book.season) and is_replayed(ranch, book, days)
+  proved require has_distinct_names(book.pastures)
+
+  Comparison { book, days, old_book, ranch }
+}
 
 Comparison is Shown {
   fn text(self) -> Text {
@@ -83,7 +98,22 @@ fn Comparison.rest(self) -> Text {
   "Rest, in days\n" + format_table(rows, [:left, :left, :left, :right, :right])
 }
 
+// If the text is a "move to", the one pasture that it names is owed no rest, and nor is any that's
+// open to it. That's so by the new accounts, and also by the book's own lines.
+spec fn Comparison.is_safe_to_follow(self, text: Str) -> Bool {
+  not text.starts_with("move to ")
+    or ((any pasture in @book.pastures { text == "move to {pasture.name}" })
+      and every at, pasture in @book.pastures {
+        if text == "move to {pasture.name}" {
+          is_rested(@ranch, at) and is_free_ground(@book, @days, at)
+        }
+      })
+}
+
 fn Comparison.advice_text(self, given: Advice) -> Text {
+  claim @is_safe_to_follow(result)
+  claim if given is :move(to) and is_rested(@ranch, to) { result == "move to {@name_of(to)}" }
+
   match given {
     :stay => "stay"
     :move(to) => @move_text(to)
@@ -93,6 +123,9 @@ fn Comparison.advice_text(self, given: Advice) -> Text {
 
 // The old book can name a pasture that's owed rest, and that mustn't read as a recommendation.
 fn Comparison.move_text(self, to: Size) -> Text {
+  claim @is_safe_to_follow(result)
+  claim if is_rested(@ranch, to) { result == "move to {@name_of(to)}" }
+
   name = @name_of(to)
   tired = advice.owed_rest_near(@ranch, to) else return "move to {name}"
   owed_days = @ranch.accounts[to].owed_days
@@ -104,12 +137,22 @@ fn Comparison.move_text(self, to: Size) -> Text {
 }
 
 fn Comparison.next_moves(self) -> Text {
+  claim before format_table(rows, _) {
+    every row in rows {
+      if row.get(4) is some(next_move) { @is_safe_to_follow(next_move) }
+    }
+  }
+
   recommended = advice.recommend(@ranch)
   var names = Set.of(@ranch.herds.by_name.keys())
   names.extend(@old_book.herds.keys())
 
   var rows: List<List<Text>> = [["Herd", "Book", "In", "Cattle", "Next move"]]
   for name in names.keys().sorted() {
+    invariant every row in rows {
+      if row.get(4) is some(next_move) { @is_safe_to_follow(next_move) }
+    }
+
     rows.push(
       if @old_book.herds.get(name) is some(kept) {
         [name, "old", @name_of(kept.herd.pasture), "{kept.herd.heads}", @advice_text(kept.advice)]

@@ -99,6 +99,8 @@ pub spec fn days_rested(book: Book, days: [rain.Day], pasture: Int) -> Int {
 
 // The rest that a pasture would still be owed if all its grazing had been light.
 pub spec fn least_owed(book: Book, days: [rain.Day], pasture: Int) -> Int {
+  claim result >= 0
+
   listed = book.pastures.get(pasture) else return 0
   if days.is_empty() { return listed.opening_owed_days }
   before = least_owed(book, days[..days.size - 1], pasture)
@@ -108,6 +110,26 @@ pub spec fn least_owed(book: Book, days: [rain.Day], pasture: Int) -> Int {
     max(before - 1, 0)
   } else {
     before
+  }
+}
+
+// The ranch is as the book has it at the end of these days. In particular, rest that's owed has
+// been paid off only by whole days with no cattle in reach.
+pub spec fn is_replayed(ranch: Ranch, book: Book, days: [rain.Day]) -> Bool {
+  ranch.pastures == book.pastures
+    and stands_after(ranch, book, actions_during(book, days))
+    and (every at, account in ranch.accounts { account.rested_days == days_rested(book, days, at) })
+    and every at, account in ranch.accounts { account.owed_days >= least_owed(book, days, at) }
+}
+
+// At the end of these days, a herd put here couldn't walk to any cattle, or to ground that's owed
+// rest.
+pub spec fn is_free_ground(book: Book, days: [rain.Day], pasture: Int) -> Bool {
+  actions = actions_during(book, days)
+  every other in 0..book.pastures.size {
+    if are_joined(open_after(actions), pasture, other) {
+      least_owed(book, days, other) == 0 and not is_in_reach_after(book, actions, other)
+    }
   }
 }
 
