@@ -56,6 +56,8 @@ pub fn Account.record(edit self, pasture: Pasture, usage: Usage) {
     @grass_kg == old @grass_kg
   }
 
+  claim if usage is :grazed(wanted_kg) { @grazed_kg == old @grazed_kg + wanted_kg }
+
   match usage {
     :rested => {
       @rested_days += 1

@@ -91,8 +91,20 @@ pub fn Gates.close(edit self, gate: Gate) {
 
 // The pastures of each group, by its label. A label that isn't in use has none.
 pub fn Gates.members(self) -> List<List<Size>> {
+  claim result.size == @group.size
+  claim every label, members in result {
+    members == range_list(0, @group.size).filter(pasture => @group[pasture] == label)
+  }
+
   var members = List.filled(@group.size, List<Size>())
-  for pasture, label in @group { members[label].push(pasture) }
+  for pasture, label in @group {
+    invariant every other, listed in members {
+      listed == range_list(0, pasture).filter(done => @group[done] == other)
+    }
+
+    members[label].push(pasture)
+  }
+
   members
 }
 

@@ -158,11 +158,31 @@ pub fn Ranch.wanted_by_group(self) -> List<Size> {
   wanted_kg
 }
 
+pub spec fn members_of(gates: Gates, label: Int) -> [Int] {
+  range_list(0, gates.group.size).filter(at => gates.group[at] == label)
+}
+
+// The kilograms for the pastures of one group, added up.
+spec fn total_in(gates: Gates, label: Int, kg: [Int]) -> Int {
+  members_of(gates, label).sum(at => kg.get(at) else 0)
+}
+
 // Cattle spread over joined pastures by the grass in each, or by area if they're all bare.
 fn Ranch.wanted_by_pasture(self) -> List<Size> {
+  claim result.size == @pastures.size
+  claim every label in 0..@pastures.size {
+    total_in(@gates, label, result) == eaten_in(@herds, @gates, label)
+  }
+
   group_kg = @wanted_by_group()
   var wanted_kg: List<Size> = List.filled(@pastures.size, 0)
   for label, members in @gates.members() {
+    invariant wanted_kg.size == @pastures.size
+    invariant every done in 0..label { total_in(@gates, done, wanted_kg) == group_kg[done] }
+    invariant every at, kg in wanted_kg {
+      if @gates.group[at] >= label { kg == 0 }
+    }
+
     if group_kg[label] == 0 { continue }
 
     is_bare = members.all(at => @accounts[at].grass_kg == 0)
@@ -170,10 +190,35 @@ fn Ranch.wanted_by_pasture(self) -> List<Size> {
       if is_bare { @pastures[at].hectares.units } else { @accounts[at].grass_kg }
     })
 
-    for index, share in share_out(group_kg[label], weights) { wanted_kg[members[index]] = share }
+    shares = share_out(group_kg[label], weights)
+    spec before = wanted_kg
+    prove every a, first in members {
+      every b in 0..a { members[b] != first }
+    }
+
+    for index, share in shares {
+      invariant wanted_kg.size == @pastures.size
+      invariant every done in 0..index { wanted_kg[members[done]] == shares[done] }
+      invariant every at, kg in wanted_kg {
+        if @gates.group[at] != label { kg == before[at] }
+      }
+
+      wanted_kg[members[index]] = share
+    }
+
+    prove total_in(@gates, label, wanted_kg) == shares.sum()
+    prove every done in 0..label {
+      total_in(@gates, done, wanted_kg) == total_in(@gates, done, before)
+    }
   }
 
   wanted_kg
+}
+
+// The grazing that a day added to a pasture's account.
+pub spec fn charged_kg(before: Ranch, after: Ranch, at: Int) -> Int {
+  if not can_reach(after.herds, after.gates, at) { return 0 }
+  (after.accounts.get(at)?.grazed_kg else 0) - (before.accounts.get(at)?.grazed_kg else 0)
 }
 
 // Adds the day's growth, lets the cattle eat, and counts a day of rest wherever it was earned.
@@ -197,10 +242,25 @@ pub fn Ranch.end_day(edit self, grown_kg: [Size]) {
     if can_reach(@herds, @gates, at) { @accounts[at].owed_days >= @pastures[at].rest_days }
   }
 
+  // Open gates spread what the cattle eat, and never add to it or lose any.
+  claim every label in 0..@pastures.size {
+    members_of(@gates, label).sum(at => charged_kg(old self, self, at))
+      == eaten_in(@herds, @gates, label)
+  }
+
+  // The grass is what there was and what grew, less that share of the grazing, if it was there.
+  claim every at, account in @accounts {
+    account.grass_kg
+      == max((old @accounts)[at].grass_kg + grown_kg[at] - charged_kg(old self, self, at), 0)
+  }
+
   // Tomorrow begins with only those pastures reached.
   claim every at in 0..@pastures.size { @reached_today[at] == can_reach(@herds, @gates, at) }
 
   for at, kg in grown_kg { @accounts[at].grass_kg += kg }
+
+  spec grown = @accounts
+  prove every at, account in grown { account.grazed_kg == (old @accounts)[at].grazed_kg }
 
   wanted_kg = @wanted_by_pasture()
   reached_now = within_reach(@herds, @gates)
@@ -216,5 +276,23 @@ pub fn Ranch.end_day(edit self, grown_kg: [Size]) {
     account.record(@pastures[at], usage)
   }
 
+  prove every at, account in @accounts {
+    if reached_now[at] { account.grazed_kg == grown[at].grazed_kg + wanted_kg[at] }
+  }
+
   @reached_today = reached_now
+
+  // A pasture that no cattle can reach is in a group with no herds, so nothing was wanted of it.
+  prove every at in 0..@pastures.size {
+    if not @reached_today[at] { wanted_kg[at] == 0 }
+  } by {
+    prove eaten_in(@herds, @gates, @gates.group[at]) == 0
+    prove members_of(@gates, @gates.group[at]).has(at)
+  }
+
+  prove every at in 0..@pastures.size { charged_kg(old self, self, at) == wanted_kg[at] }
+  prove every label in 0..@pastures.size {
+    members_of(@gates, label).sum(at => charged_kg(old self, self, at))
+      == total_in(@gates, label, wanted_kg)
+  }
 }
