@@ -123,3 +123,33 @@ pub proof fn walk_stays_in_group(gates: Gates, path: [Size]) {
 
   if path.size > 1 { walk_stays_in_group(gates, path[..path.size - 1]) }
 }
+
+// Whether `path` leads from one pasture to the other through these gates.
+pub spec fn is_way(open: [Gate], path: [Int], from: Int, to: Int) -> Bool {
+  path.first() == from and path.last() == to and every step in 1..path.size {
+    any gate in open {
+      (gate.a == path[step - 1] and gate.b == path[step])
+        or (gate.b == path[step - 1] and gate.a == path[step])
+    }
+  }
+}
+
+// Pastures count as joined only if cattle really can walk between them.
+pub proof fn group_has_a_way(gates: Gates, a: Size, b: Size) {
+  require a < gates.group.size, b < gates.group.size, gates.group[a] == gates.group[b]
+  claim is_way(gates.open_now, way_between(gates.open_now, a, b), a, b)
+}
+
+pub spec fn way_between(open: [Gate], a: Int, b: Int) -> [Int] {
+  claim if are_joined(open, a, b) { is_way(open, result, a, b) }
+
+  gate = open.last() else return [a]
+  others = open[..open.size - 1]
+  if are_joined(others, a, b) {
+    way_between(others, a, b)
+  } else if are_joined(others, a, gate.a) and are_joined(others, gate.b, b) {
+    way_between(others, a, gate.a) + way_between(others, gate.b, b)
+  } else {
+    way_between(others, a, gate.b) + way_between(others, gate.a, b)
+  }
+}
