@@ -8,6 +8,7 @@ import ./cattle { Class }
 import ./old_book { OldBook, Soil, Sward }
 import ./rain
 import ./replay
+import ./report { Comparison }
 
 table Field | hectares: Int | kg_per_ha: Int | rest: Int | owed: Int {
   alto      | 2             | 1500           | 3         | 0
@@ -250,6 +251,46 @@ test "each herd is sent only to rested ground that it has to itself" (
       expect expected.accounts[Int(field)].owed_days == 0 and expected.model.wanted_kg(field) == 0
       expect taken.add(field)
     }
+  }
+}
+
+// The proofs stop at the cells of the table, so this reads the finished text.
+test "a move is printed as one just when its ground is rested" (steps: Steps, last_wait: Few) {
+  season = modeled(steps, last_wait)
+  ranch = replay.replay(season.book, season.days)
+  closing = OldBook.replay_season(season.book, season.days)
+  moves = season.model.next_moves(season.accounts)
+
+  var expected = List<Text>()
+  for name in ["black", "red", "white"] {
+    for given in [closing.herds.get(name)?.advice, moves.get(name)] {
+      some(:move(to)) = given else continue
+      ground = season.model.walk_from(Field.all[to])
+      if ground.all(field => season.accounts[Int(field)].owed_days == 0) {
+        expected.push(Field.all[to].name)
+      }
+    }
+  }
+
+  printed = "{Comparison(season.book, season.days, closing, ranch)}"
+  expect printed.lines().filter_map(line => line.cut_text("move to ").1.map(to => "{to}"))
+    == expected
+}
+
+test "a pasture is printed as ready now just when its ground is rested" (
+  steps: Steps,
+  last_wait: Few,
+) {
+  season = modeled(steps, last_wait)
+  ranch = replay.replay(season.book, season.days)
+  closing = OldBook.replay_season(season.book, season.days)
+  printed = "{Comparison(season.book, season.days, closing, ranch)}"
+
+  // The rest table comes first, with a row of the new book for each pasture.
+  rows = printed.lines().filter(line => line.trim().starts_with("new "))
+  for field in Field.all {
+    is_rested = season.model.walk_from(field).all(it => season.accounts[Int(it)].owed_days == 0)
+    expect rows[Int(field)].ends_with(" now") == is_rested
   }
 }
 
