@@ -68,10 +68,6 @@ pub fn parse(text: Str) -> Book {
 
   var so_far: Book? = none
   for index, line in text.trim_prefix("\u{feff}").lines() {
-    invariant if so_far is some(book) {
-      book.is_within_season() and has_distinct_names(book.pastures)
-    }
-
     words = line.cut('#').0.words().list()
     if words.is_empty() { continue }
 

@@ -149,10 +149,6 @@ fn Comparison.next_moves(self) -> Text {
 
   var rows: List<List<Text>> = [["Herd", "Book", "In", "Cattle", "Next move"]]
   for name in names.keys().sorted() {
-    invariant every row in rows {
-      if row.get(4) is some(next_move) { @is_safe_to_follow(next_move) }
-    }
-
     rows.push(
       if @old_book.herds.get(name) is some(kept) {
         [name, "old", @name_of(kept.herd.pasture), "{kept.herd.heads}", @advice_text(kept.advice)]

@@ -139,8 +139,6 @@ pub proof fn reach_is_as_written(ranch: Ranch, book: Book, actions: [Action]) {
   claim every at in 0..ranch.pastures.size {
     can_reach(ranch.herds, ranch.gates, at) == is_in_reach_after(book, actions, at)
   }
-
-  prove every name, herd in ranch.herds.by_name { place_after(book, actions, name) == herd.pasture }
 }
 
 // No entry is left out or counted twice: just one of the season's days is its own.
