@@ -138,7 +138,7 @@ fn Comparison.move_text(self, to: Size) -> Text {
 
 fn Comparison.next_moves(self) -> Text {
   claim before format_table(rows, _) {
-    every row in rows {
+    rows.first() is some(heading) and heading.get(4) == "Next move" and every row in rows {
       if row.get(4) is some(next_move) { @is_safe_to_follow(next_move) }
     }
   }
