@@ -52,16 +52,42 @@ The rain is a CSV file with the columns `date` and `mm`. A day that it leaves ou
 NOTES.md has the finer rules, and the open questions.
 
 ## What's proved, and what's tested
-Proved, of the new book:
-- A replay ends with the head count that it began with, in every class, whatever was split or mixed.
-- A pasture that a herd can walk to, through any number of open gates, earns no rest that day. If
-  that's still so at the day's end, it's owed at least its usual rest. Carrying out each entry on
-  the right day, and so knowing where the herds are and which gates are open, is only tested.
-- No move is recommended into a pasture that's owed rest, or from which open gates lead to one.
-  That a move is recommended when it's due, and to the best place, is only tested.
+The proofs start from the book as it was read, and are about runs that finish. src/written.stet says
+what its entries mean, and src/advice_rules.stet has the rules for a move.
 
-Only tested: reading the files, sharing out the grazing, how much rest it calls for, the printed
-report with its warnings on the old book's moves, and all of the Python. Generated seasons are
-compared with a slow model that follows each animal, and with the old book where the two should
-agree. Python's answers are checked at run time for their types and for a growth for each pasture,
-but not for sense.
+Proved, of the new book:
+- **Head counts.** A replay ends with the head count that it began with, in every class, whatever
+  was split or mixed.
+- **Entries.** Each one leaves the herds and gates as it says, and every other herd and gate as it
+  was. It's refused just when it can't have happened.
+- **Late entries.** Each day of the season is grazed once, with the herds and gates as everything
+  that had happened by then leaves them, whenever it was written down.
+- **Gates.** Pastures count as joined just when there's a way between them through open gates.
+- **Rest.** "Rested" is exactly the latest run of whole days on which no cattle could reach the
+  pasture. One that they can reach at a day's end is owed at least its usual rest, and only such
+  whole days pay that off, one each. The extra rest after moderate or hard grazing is only tested.
+- **Grazing.** Each day, joined pastures are charged between them just what their herds eat. Each
+  keeps its grass and its growth, less its share, or nothing if that's more than it has. The size of
+  each share is only tested, and so are the opening grass and what Python is asked to grow.
+- **Moves.** A herd is told to stay just when no move is due. Otherwise it's sent to the best ground
+  that has a week's feed for it and that no herd took before it, and waits only if there's none.
+  It's never sent to a pasture that's owed rest, or from which open gates lead to one, and two herds
+  are never sent to the same or joined pastures.
+
+Proved, of both books' moves:
+- A "move to" in the "Next move" column names one pasture. No cattle can reach it, and no rest is
+  owed to it or to any that's open to it. The proof stops at the cells of that table. Laying them
+  out and printing them is only tested, and so is the wording of a "NO".
+
+Only tested:
+- Reading the two files. All that's proved there is that pastures have different names, that every
+  entry is within the season, and that the rain has each of the season's days, in order.
+- The rest of the report, including the ready dates and that each herd's row has its own move, and
+  the messages and exit codes.
+- All of the Python. Its growth and its soil's loss of water are pinned for each month.
+
+Generated seasons are compared with a slow model that follows each animal, for their accounts, their
+moves and the moves that are printed, and with the old book where the two should agree.
+
+Checked at run time: that a pasture's name has no space in it, and that Python's answers fit their
+types and have a growth for each pasture. They aren't checked for sense.
