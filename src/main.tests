@@ -43,6 +43,24 @@ test "a pasture is ready on the day after the last that it's owed" with scenario
   })
 }
 
+test "a ready date warns of an open gate to ground that's owed rest for longer" with scenarios {
+  with_tool(() => {
+    lines = report_lines("""
+      season 2026-10-01 to 2026-10-20
+      pasture B 10 ha 1500 kg/ha rest 30 owed 22
+      pasture C 10 ha 1500 kg/ha rest 30 owed 90
+      pasture D 10 ha 1500 kg/ha rest 30 owed 90
+      2026-10-01 open B C
+      2026-10-01 open C D
+      """)
+    expect lines.filter(line => line.starts_with("new ")) == [
+      "new - 20 2 2026-10-23, but open to C",
+      "new - 20 70 2026-12-30",
+      "new - 20 70 2026-12-30",
+    ]
+  })
+}
+
 test "the old book's move is refused if cattle are grazing there through a gate" with scenarios {
   with_tool(() => {
     lines = report_lines("{small_ranch}\n2026-10-20 open A B")
