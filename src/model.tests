@@ -294,6 +294,47 @@ test "a pasture is printed as ready now just when its ground is rested" (
   }
 }
 
+// Leaves the ranch alone until a day begins with no rest owed to any of these fields. That's never,
+// if cattle can reach them.
+fn first_rested_day(season: Outcome, fields: [Field]) -> Text? {
+  in_reach = Field.all.filter(field => season.model.wanted_kg(field) > 0)
+  if fields.any(field => in_reach.has(field)) { return none }
+
+  var accounts = season.accounts, days = 0
+  while fields.any(field => accounts[Int(field)].owed_days > 0) {
+    model_day(edit accounts, season.model, in_reach, Field.all.map(_ => 0))
+    days += 1
+  }
+
+  date = season.book.season.last.plus_days(days + 1) else panic("that's soon")
+  if days == 0 { "now" } else { "{date}" }
+}
+
+test "cattle put in on a ready date find rested ground, or the report warns of the gate" (
+  steps: Steps,
+  last_wait: Few,
+) {
+  season = modeled(steps, last_wait)
+  ranch = replay.replay(season.book, season.days)
+  closing = OldBook.replay_season(season.book, season.days)
+  printed = "{Comparison(season.book, season.days, closing, ranch)}"
+
+  rows = printed.lines().filter(line => line.trim().starts_with("new "))
+  for field in Field.all {
+    ready = rows[Int(field)].words().list()[4..].join(" ")
+    ground = season.model.walk_from(field)
+    if first_rested_day(season, [field]) is some(own_day) {
+      last_day = first_rested_day(season, ground)
+      slowest = ground.first_where(other => first_rested_day(season, [other]) == last_day)
+        else panic("one of them is the last to be rested")
+      expect ready
+        == if last_day == own_day { own_day } else { "{own_day}, but open to {slowest.name}" }
+    } else {
+      expect ready.starts_with("in use")
+    }
+  }
+}
+
 test "with no gates and nothing late, the two books agree" (steps: Steps, last_wait: Few) {
   plain =
     steps.filter(step => step.event is not :swing(_, _)).map(step => Step { ..step, delay: 0 })
