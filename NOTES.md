@@ -40,6 +40,8 @@ SPEC.md is a short brief, so these were decided here. The owner may want them ot
   entered after the season. The report lists both.
 - The herd that eats the most chooses its move first, then by name. Two herds are never sent to the
   same or joined pastures. Between equal feed, the longer rested wins, and then the first listed.
+- A ready date is the pasture's own. If it's open to one that will still be owed rest on that date,
+  the report adds "but open to" and that one's name.
 - Where a pasture is open to several that are owed rest, the report names the one that's owed the
   most, and then the first listed.
 - Names have to match exactly, with their capitals and accents.

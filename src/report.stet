@@ -79,11 +79,13 @@ fn Comparison.new_readiness(self, at: Size) -> Text {
   if @ranch.reached_today[at] { return "in use, through a gate" }
 
   account = @ranch.accounts[at]
-  if account.owed_days == 0 and advice.owed_rest_near(@ranch, at) is some(other) {
-    return "now, but open to {@name_of(other)}"
+  ready = ready_on(@book.season.last, account)
+  if advice.owed_rest_near(@ranch, at) is some(other)
+      and @ranch.accounts[other].owed_days > account.owed_days {
+    return "{ready}, but open to {@name_of(other)}"
   }
 
-  ready_on(@book.season.last, account)
+  ready
 }
 
 fn Comparison.rest(self) -> Text {
