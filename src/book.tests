@@ -114,3 +114,7 @@ test "names have to match exactly" {
   expect refusal("herd Lote in {name} 1 cow") == "no pasture named {name} is listed above this line"
   expect refusal("pasture {name} 1 ha 1 kg/ha rest 1") == "accepted"
 }
+
+// In Uruguay, that's how twelve hundred is written.
+expect refusal("pasture Alto 1.200 ha 1500 kg/ha rest 30")
+  == "an area has to be from 0.1 to 1000000, with at most one decimal, but is 1.200"
