@@ -118,3 +118,32 @@ test "names have to match exactly" {
 // In Uruguay, that's how twelve hundred is written.
 expect refusal("pasture Alto 1.200 ha 1500 kg/ha rest 30")
   == "an area has to be from 0.1 to 1000000, with at most one decimal, but is 1.200"
+
+type Digit = Int where 0 <= it <= 9
+type Thousands = Int where 1 <= it <= 999
+
+// N stands for each of the book's numbers in turn.
+test "a number with its thousands marked is read at its full size, or refused" (
+  thousands: Thousands,
+  digits: [Digit; 3],
+) {
+  line = each(
+    "pasture Alto N ha 1 kg/ha rest 1",
+    "pasture Alto 1 ha N kg/ha rest 1",
+    "pasture Alto 1 ha 1 kg/ha rest N",
+    "pasture Alto 1 ha 1 kg/ha rest 1 owed N",
+    "herd Lote in Bajo N cows",
+    "2026-09-09 split Lote from Cria N cows",
+  )
+  units = "{digits[0]}{digits[1]}{digits[2]}"
+  marked = line.replace("N", "{thousands}{each(".", ",")}{units}")
+  if refusal(marked) == "accepted" {
+    expect parse("{opening}\n{marked}")
+      == parse("{opening}\n{line.replace("N", "{thousands}{units}")}")
+  }
+}
+
+test "an area is read just as it's written, with one decimal or none" (hectares: Hectares) {
+  word = each("{hectares}", "{hectares}".trim_suffix(".0"))
+  expect parse("{opening}\npasture Alto {word} ha 1 kg/ha rest 1").pastures[2].hectares == hectares
+}
