@@ -48,3 +48,4 @@ SPEC.md is a short brief, so these were decided here. The owner may want them ot
 - Rain outside the season is ignored, and a date that's listed twice is refused.
 - Numbers are refused beyond 1,000,000 ha, 50,000 kg/ha, 1,000 days of rest, 10,000,000 head of a
   class on a line, or 2,000 mm in a day. Areas and rain take one decimal, written with a point.
+  Thousands aren't marked, so an area of 1.200 is refused. Rain may have extra zeros, as in 8.500.

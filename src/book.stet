@@ -125,7 +125,11 @@ fn parse_heads(words: [Str]) -> Heads {
   heads
 }
 
-fn parse_hectares(word: Str) -> Hectares? { Hectares.of(try Tenths.read(word)) }
+fn parse_hectares(word: Str) -> Hectares? {
+  // `read` allows extra zeros, but in Uruguay 1.200 is twelve hundred.
+  if word.cut('.').1 is some(decimals) and decimals.size > 1 { return none }
+  Hectares.of(try Tenths.read(word))
+}
 
 fn parse_pasture(words: [Str]) -> Pasture {
   form = "expected `pasture NAME AREA ha GRASS kg/ha rest DAYS`, and perhaps `owed DAYS`"
