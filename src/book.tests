@@ -123,10 +123,7 @@ type Digit = Int where 0 <= it <= 9
 type Thousands = Int where 1 <= it <= 999
 
 // N stands for each of the book's numbers in turn.
-test "a number with its thousands marked is read at its full size, or refused" (
-  thousands: Thousands,
-  digits: [Digit; 3],
-) {
+test "a number with its thousands marked is refused" (thousands: Thousands, digits: [Digit; 3]) {
   line = each(
     "pasture Alto N ha 1 kg/ha rest 1",
     "pasture Alto 1 ha N kg/ha rest 1",
@@ -135,12 +132,8 @@ test "a number with its thousands marked is read at its full size, or refused" (
     "herd Lote in Bajo N cows",
     "2026-09-09 split Lote from Cria N cows",
   )
-  units = "{digits[0]}{digits[1]}{digits[2]}"
-  marked = line.replace("N", "{thousands}{each(".", ",")}{units}")
-  if refusal(marked) == "accepted" {
-    expect parse("{opening}\n{marked}")
-      == parse("{opening}\n{line.replace("N", "{thousands}{units}")}")
-  }
+  marked = "{thousands}{each(".", ",")}{digits[0]}{digits[1]}{digits[2]}"
+  expect refusal(line.replace("N", marked)).ends_with("but is {marked}")
 }
 
 test "an area is read just as it's written, with one decimal or none" (hectares: Hectares) {
