@@ -140,3 +140,7 @@ test "an area is read just as it's written, with one decimal or none" (hectares:
   word = each("{hectares}", "{hectares}".trim_suffix(".0"))
   expect parse("{opening}\npasture Alto {word} ha 1 kg/ha rest 1").pastures[2].hectares == hectares
 }
+
+// An editor shows these as two lines, since a CR by itself ends one.
+expect refusal("2026-09-03 move Cria to Bajo  # after the rain\r2026-09-04 open Bajo Cañada")
+  == "a line has to end in LF or CR LF"
