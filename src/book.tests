@@ -144,3 +144,22 @@ test "an area is read just as it's written, with one decimal or none" (hectares:
 // An editor shows these as two lines, since a CR by itself ends one.
 expect refusal("2026-09-03 move Cria to Bajo  # after the rain\r2026-09-04 open Bajo Cañada")
   == "a line has to end in LF or CR LF"
+
+test "however its lines end, a book is read whole or refused" (commented: [Bool; 5]) {
+  lines = "{opening}\n2026-09-04 open Bajo Cañada".lines()
+  odd_one = each(0..lines.size - 1)
+  ending = each("\n", "\r\n", "\r\r\n", "\r", "\x0b", "\x0c", "\u{85}", "\u{2028}", "\u{2029}")
+
+  var text = ""
+  for at, line in lines {
+    text += line
+    if commented[at] { text += "\t# pasted from a phone\u{200e}" }
+    text += if at == odd_one { ending } else { "\n" }
+  }
+
+  if ending.ends_with("\n") {
+    expect parse(text) == parse(lines.join("\n"))
+  } else {
+    expect parse(text) fails BookError { .. }
+  }
+}
