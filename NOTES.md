@@ -44,6 +44,7 @@ SPEC.md is a short brief, so these were decided here. The owner may want them ot
   the report adds "but open to" and that one's name.
 - Where a pasture is open to several that are owed rest, the report names the one that's owed the
   most, and then the first listed.
+- Lines end in LF or CR LF. Any other line break within one is refused, even in a comment.
 - Names have to match exactly, with their capitals and accents.
 - Rain outside the season is ignored, and a date that's listed twice is refused.
 - Numbers are refused beyond 1,000,000 ha, 50,000 kg/ha, 1,000 days of rest, 10,000,000 head of a

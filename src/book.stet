@@ -61,6 +61,11 @@ fn mistake(take message: Text) -> Mistake { Mistake { message } }
 
 const season_form = "the book has to begin with `season FIRST-DAY to LAST-DAY`"
 
+// An editor may start a new line at any of these, so a comment mustn't be allowed to run past one.
+fn is_other_line_break(char: Char) -> Bool {
+  char is '\r' | '\x0b' | '\x0c' | '\u{85}' | '\u{2028}' | '\u{2029}'
+}
+
 pub fn parse(text: Str) -> Book {
   claim if succeeds {
     result.is_within_season() and has_distinct_names(result.pastures)
@@ -68,6 +73,10 @@ pub fn parse(text: Str) -> Book {
 
   var so_far: Book? = none
   for index, line in text.trim_prefix("\u{feff}").lines() {
+    if line.trim().chars.any(char => is_other_line_break(char)) {
+      fail BookError { line: index + 1, message: "a line has to end in LF or CR LF" }
+    }
+
     words = line.cut('#').0.words().list()
     if words.is_empty() { continue }
 
