@@ -65,7 +65,8 @@ Proved, of the new book:
 - **Gates.** Pastures count as joined just when there's a way between them through open gates.
 - **Rest.** "Rested" is exactly the latest run of whole days on which no cattle could reach the
   pasture. One that they can reach at a day's end is owed at least its usual rest, and only such
-  whole days pay that off, one each. The extra rest after moderate or hard grazing is only tested.
+  whole days pay that off, one each. Each day's grazing leaves it owed just what light, moderate or
+  hard grazing calls for, or what it was owed before if that's more.
 - **Grazing.** Each day, joined pastures are charged between them just what their herds eat. Each
   keeps its grass and its growth, less its share, or nothing if that's more than it has. The size of
   each share is only tested, and so are the opening grass and what Python is asked to grow.

@@ -43,6 +43,13 @@ pub type Usage =
   | passed_through  // cattle could reach it for a part of the day, but not at its end
   | grazed(wanted_kg: Size)
 
+// The rest that this much grazing calls for, by the figures in README.md.
+pub spec fn rest_earned(pasture: Pasture, grazed_kg: Int) -> Int {
+  if grazed_kg * 10 >= 600 * pasture.hectares.units { return 2 * pasture.rest_days }
+  if grazed_kg * 10 >= 300 * pasture.hectares.units { return (3 * pasture.rest_days + 1) / 2 }
+  pasture.rest_days
+}
+
 pub fn Account.record(edit self, pasture: Pasture, usage: Usage) {
   claim if usage is :rested {
     @rested_days == old @rested_days + 1 and @owed_days == max(old @owed_days - 1, 0)
@@ -56,7 +63,13 @@ pub fn Account.record(edit self, pasture: Pasture, usage: Usage) {
     @grass_kg == old @grass_kg
   }
 
-  claim if usage is :grazed(wanted_kg) { @grazed_kg == old @grazed_kg + wanted_kg }
+  // Grazing adds up until a rest is finished, and nothing else adds to the rest that's owed.
+  claim match usage {
+    :grazed(wanted_kg) => @grazed_kg == old @grazed_kg + wanted_kg
+      and @owed_days == max(old @owed_days, rest_earned(pasture, @grazed_kg))
+    :passed_through => @grazed_kg == old @grazed_kg and @owed_days == old @owed_days
+    :rested => @grazed_kg == if @owed_days == 0 { 0 } else { old @grazed_kg }
+  }
 
   match usage {
     :rested => {

@@ -1,5 +1,5 @@
 // The new grazing accounts: the whole ranch, one entry and one day at a time.
-import ./accounts { Account, Usage }
+import ./accounts { Account, Usage, rest_earned }
 import ./book { Action, Book, Pasture }
 import ./gates { Gates, is_walk, walk_stays_in_group }
 import ./herds { Herds, can_split, is_mixed, is_moved, is_split, same_cattle }
@@ -240,6 +240,18 @@ pub fn Ranch.end_day(edit self, grown_kg: [Size]) {
   // A pasture that they can still reach is owed a whole rest.
   claim every at in 0..@pastures.size {
     if can_reach(@herds, @gates, at) { @accounts[at].owed_days >= @pastures[at].rest_days }
+  }
+
+  // It's owed just what its grazing calls for, or what it was owed before if that's more. Any
+  // other is owed no more than before, and its grazing is remembered until its rest is finished.
+  claim every at, account in @accounts {
+    spec before = (old @accounts)[at]
+    if can_reach(@herds, @gates, at) {
+      account.owed_days == max(before.owed_days, rest_earned(@pastures[at], account.grazed_kg))
+    } else {
+      account.owed_days <= before.owed_days
+        and (account.owed_days == 0 or account.grazed_kg == before.grazed_kg)
+    }
   }
 
   // Open gates spread what the cattle eat, and never add to it or lose any.
