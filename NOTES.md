@@ -10,9 +10,18 @@ SPEC.md is a short brief, so these were decided here. The owner may want them ot
   move is shown for comparison only, with a warning wherever the new accounts forbid it.
 - **How much is eaten when cattle only pass through?** The book has dates but no hours. If a gate is
   opened and closed on one day, the pasture behind it loses that day's rest, but is charged no grass
-  and owes no more rest than before.
+  and owes no more rest than before. So one that's opened for water every day for a month stays
+  ready "now", and a herd can be sent there. Should such a day count as light grazing?
 - **Where are the cattle when a gate is closed?** They're taken to be back in the pasture that they
   were last moved to. If they stayed on the other side, the foreman has to enter a move.
+- **Should a gap in the rain be refused?** A day that's left out was dry, so last year's file, or
+  one that stops early, reads as a drought and changes the moves. The only sign is the total in the
+  heading. The alternative is to ask for a line for every day, or for the first and the last.
+- **How long can a season be?** There's no limit. If 2026 is mistyped as 2062, the report is as of
+  2062, when every empty pasture has rested. As 9026, the example takes about a minute.
+- **What about cattle that are born, bought, sold or die?** There's no entry for them. A `herd` line
+  counts from the season's first day, even if it's written below later entries, so using one for a
+  purchase charges its pasture for grazing that never happened.
 
 ## Rules that must always hold
 1. Splitting or mixing herds never changes the head count in any class of cattle.

@@ -22,7 +22,8 @@ into the pasture behind it:
                  new   Cerro    180 cows, 7 bulls, 110 calves  move to Tapera
 
 It exits with 1 for a mistake in a file, 2 for a wrong command line or a file that can't be read, 3
-if the output was lost, and 4 if the Python fails.
+if the output was lost, and 4 if the Python raises an error. It also exits with 2 if the `.foreign`
+folder is missing, and with 101 if Python's process dies.
 
 ## The two files
 The book begins with its season, and the report is as of the end of the last day. Names are one
