@@ -192,6 +192,36 @@ test "bad input is named, and nothing is printed" with scenarios {
   })
 }
 
+fn no_reading(first: Str, last: Str) -> CommandResult {
+  remedy = "check the season's dates, or list dry days with 0"
+  refused(1, "rain: no reading from {first} to {last}; {remedy}")
+}
+
+test "last year's rain isn't read as a drought" with scenarios {
+  with_tool(() => {
+    expect compare(spring_book, spring_rain.replace("2026", "2025"))
+      == no_reading("2026-09-01", "2026-11-30")
+  })
+}
+
+test "a rain record that stops early isn't read as a drought" with scenarios {
+  with_tool(() => {
+    expect compare(spring_book, "date,mm\n2026-09-04,22\n2026-09-13,8.5\n2026-09-22,41\n")
+      == no_reading("2026-09-23", "2026-11-30")
+  })
+}
+
+test "a season whose last year is mistyped isn't replayed" with scenarios {
+  with_tool(() => {
+    for last in ["2027-11-30", "2062-11-30", "9026-11-30"] {
+      expect compare(spring_book.replace("to 2026-11-30", "to {last}"), spring_rain)
+        == no_reading("2026-11-22", last)
+    }
+
+    expect Soil.grow never called and OldBook.replay_season never called
+  })
+}
+
 test "an error in Python ends the run, and nothing is printed" with scenarios {
   with_tool(() => {
     OldBook.replay_season.answer_next(glue.LibraryError { message: "boom" })
