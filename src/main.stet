@@ -41,7 +41,15 @@ fn python_failed(error: glue.LibraryError) -> Failure {
   Failure { trouble: :python_failed, message: "the old book failed: {error.message}" }
 }
 
+// Nothing is replayed or reported unless the rain that was read covers the book's season.
 fn run(options: Options) {
+  claim before replay.replay(season_book, _) {
+    last rain.parse_readings returned readings and rain.covers(readings, season_book.season)
+  }
+
+  claim before io.with_stdout(_) { replay.replay returned _ }
+  claim never uses Stdout except [io.with_stdout]
+
   book_text = read_file(options.book)
   rain_text = read_file(options.rain)
   season_book = book.parse(book_text) catch e { fail bad_input(options.book, "{e}") }

@@ -1,8 +1,13 @@
-// The rain on each of the first three days of September, or else the reason for refusing it.
-fn three_days(text: Str) -> Text {
-  season = book.parse("season 2026-09-01 to 2026-09-03").season
+import sim
+
+// The rain on each day of the season, or else the reason for refusing it.
+fn outcome(text: Str, season: Season) -> Text {
   days = parse(text, season) catch e { return "{e}" }
   days.map(day => "{day.date.day}:{day.mm}").join(" ")
+}
+
+fn three_days(text: Str) -> Text {
+  outcome(text, book.parse("season 2026-09-01 to 2026-09-03").season)
 }
 
 test three_days {
@@ -16,4 +21,57 @@ test three_days {
   "date,mm\n2026-09-02,\n"                => "mm: is empty, but must be a number with at most 1 decimal places, on line 2"
   "2026-09-02,5\n"                        => "date: there's no column with this name (no field matches '2026-09-02' or '5'), on line 1"
   ""                                      => "date: there's no column with this name, on line 1"
+}
+
+// A slow model of README.md's rule. It splits the season's days at each reading, and returns the
+// first and last days of the run that gets the file refused.
+fn refused_run(dates: [Date], season: Season) -> (Date, Date)? {
+  days = season.first.through(season.last)
+  for run in days.split_where(day => dates.has(day)) {
+    if run.size > 30 or (run.size == days.size and not dates.is_empty()) {
+      return (run[0], run[run.size - 1])
+    }
+  }
+
+  none
+}
+
+// The days from one mark on the calendar to the next. Half of them are close to the limit.
+type Stride = short(ShortStride) | long(LongStride)
+type ShortStride = Int where 0 <= it <= 3
+type LongStride = Int where 29 <= it <= 33
+
+// A day on which the season may begin or end. `rank` decides the order of the file's lines.
+data Mark { stride: Stride, mm: Millimeters?, rank: u8 }
+type Marks = List<Mark> where 1 <= it.size <= 12
+
+test "a record is refused just when the model says, and is otherwise taken as it is" (
+  marks: Marks,
+) {
+  var date = Date.of(2027, 12, 1) else panic("that's a date")
+  var calendar = List<Date>(), lines = List<(u8, Day)>()
+  for mark in marks {
+    days: Int = match mark.stride {
+      :short(few) => few
+      :long(many) => many
+    }
+
+    date = date.plus_days(days) else panic("that's long before 9999")
+    if mark.mm is some(mm) and not calendar.has(date) { lines.push((mark.rank, Day { date, mm })) }
+    calendar.push(date)
+  }
+
+  ends = [calendar[Sim.below(calendar.size)], calendar[Sim.below(calendar.size)]].sorted()
+  season = Season { first: ends[0], last: ends[1] }
+  readings = lines.sorted_by(line => line.0).map(line => line.1)
+  text = "date,mm\n" + readings.map(reading => "{reading.date},{reading.mm}\n").join("")
+
+  if refused_run(readings.map(reading => reading.date), season) is some((first, last)) {
+    expect outcome(text, season).starts_with("no reading from {first} to {last};")
+  } else {
+    expect parse(text, season)
+      == season.first.through(season.last)
+        .map(day => readings.first_where(reading => reading.date == day)
+          else Day { date: day, mm: 0 })
+  }
 }
