@@ -14,11 +14,6 @@ SPEC.md is a short brief, so these were decided here. The owner may want them ot
   ready "now", and a herd can be sent there. Should such a day count as light grazing?
 - **Where are the cattle when a gate is closed?** They're taken to be back in the pasture that they
   were last moved to. If they stayed on the other side, the foreman has to enter a move.
-- **Should a gap in the rain be refused?** A day that's left out was dry, so last year's file, or
-  one that stops early, reads as a drought and changes the moves. The only sign is the total in the
-  heading. The alternative is to ask for a line for every day, or for the first and the last.
-- **How long can a season be?** There's no limit. If 2026 is mistyped as 2062, the report is as of
-  2062, when every empty pasture has rested. As 9026, the example takes about a minute.
 - **What about cattle that are born, bought, sold or die?** There's no entry for them. A `herd` line
   counts from the season's first day, even if it's written below later entries, so using one for a
   purchase charges its pasture for grazing that never happened.
@@ -31,6 +26,9 @@ SPEC.md is a short brief, so these were decided here. The owner may want them ot
 4. An entry counts from the day it happened, however late it was written down.
 5. Opening a gate spreads what the cattle eat, and never adds to it or loses any.
 6. Grass grows by the old book's rule. With no open gates and no late entries, the two books agree.
+7. No report is printed for a season that has more than 30 days in a row without a rain reading.
+8. A rain file is refused for a gap only as README.md says. In one that's accepted, each day has
+   just the rain that's listed for it, or none.
 
 ## Other rules
 - A day goes: its entries, in the order of their lines; then growth; then grazing, where the cattle
@@ -55,7 +53,10 @@ SPEC.md is a short brief, so these were decided here. The owner may want them ot
   most, and then the first listed.
 - Lines end in LF or CR LF. Any other line break within one is refused, even in a comment.
 - Names have to match exactly, with their capitals and accents.
-- Rain outside the season is ignored, and a date that's listed twice is refused.
+- Rain outside the season grows no grass. A date that's listed twice is refused, even there.
+- A line that can't be read in either file, or a date that's listed twice, is reported before a gap
+  in the rain. An entry that can't have happened comes after, since only a replay finds it.
+- A season's length has no limit of its own.
 - Numbers are refused beyond 1,000,000 ha, 50,000 kg/ha, 1,000 days of rest, 10,000,000 head of a
   class on a line, or 2,000 mm in a day. Areas and rain take one decimal, written with a point.
   Thousands aren't marked, so an area of 1.200 is refused. Rain may have extra zeros, as in 8.500.

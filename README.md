@@ -40,7 +40,19 @@ word, a pasture is listed before it's used, and `#` starts a comment.
     2026-10-20 close Bajo Cerro
     2026-11-10 mix Destete into Cria
 
-The rain is a CSV file with the columns `date` and `mm`. A day that it leaves out was dry.
+The rain is a CSV file with the columns `date` and `mm`. Each line is a reading, even one of 0 mm,
+and they can be in any order. The file is refused if:
+- more than 30 days of the season in a row have no reading, at its start, in its middle or at its
+  end; or
+- it has readings, but none within the season.
+
+So a file with only its heading will do for a season of up to 30 days, and a real drought is written
+with a reading of 0 now and then. The refusal names the earliest such run of days:
+
+    herds: rain.csv: no reading from 2026-09-23 to 2026-11-30; check the season's dates, or list dry days with 0
+
+A gap of up to 30 days counts as dry, since nothing can tell a dry day from a missing reading. So a
+file that stops 30 days early still gives a report, without that month's rain.
 
 ## The accounts
 - Each day a cow eats 10 kg of dry matter, a bull 12, a steer 9, a heifer 7 and a calf 4. Cattle
@@ -81,9 +93,14 @@ Proved, of both books' moves:
   owed to it or to any that's open to it. The proof stops at the cells of that table. Laying them
   out and printing them is only tested, and so is the wording of a "NO".
 
+Proved, of the rain's readings as they were read:
+- No report is printed unless they cover the season by the rule above, and they're refused just when
+  they don't. The gap that's found is a whole run without a reading, and no earlier one is too long.
+- Readings that are accepted give each of the season's days, in order, with its own rain or else 0.
+
 Only tested:
-- Reading the two files. All that's proved there is that pastures have different names, that every
-  entry is within the season, and that the rain has each of the season's days, in order.
+- Reading the two files. All that's proved there is that pastures have different names, and that
+  every entry is within the season.
 - The rest of the report, including the ready dates and that each herd's row has its own move, and
   the messages and exit codes.
 - All of the Python. Its growth and its soil's loss of water are pinned for each month.

@@ -16,6 +16,17 @@ ListedTwice is Shown {
   fn text(self) -> Text { "{@date} is listed twice" }
 }
 
+// A run of the season's days that have no reading.
+pub data Gap { first: Date, last: Date }
+
+Gap is Shown {
+  fn text(self) -> Text {
+    "no reading from {@first} to {@last}; check the season's dates, or list dry days with 0"
+  }
+}
+
+const max_gap_days = 30
+
 pub spec fn is_every_day(days: [Day], season: Season) -> Bool {
   days.size == time.days_between(season.first, season.last) + 1
     and every at, day in days { time.days_between(season.first, day.date) == at }
@@ -41,6 +52,21 @@ pub spec fn covers(readings: Readings, season: Season) -> Bool {
     and (readings.is_empty() or has_reading(readings, first, last))
 }
 
+// The gap is a whole run of the season's days without a reading. It's over 30 days or the whole
+// season, and no run before it is over 30 days.
+spec fn is_gap_to_name(gap: Gap, readings: Readings, season: Season) -> Bool {
+  first = season.first.day_number()
+  last = season.last.day_number()
+  from = gap.first.day_number()
+  to = gap.last.day_number()
+  first <= from <= to <= last
+    and not has_reading(readings, from, to)
+    and (from == first or has_reading(readings, from - 1, from - 1))
+    and (to == last or has_reading(readings, to + 1, to + 1))
+    and (to + 1 - from > 30 or (from == first and to == last))
+    and is_read_monthly(readings, first, from - 1)
+}
+
 fn parse_readings(text: Str) -> Readings {
   var readings = Readings()
   for day in csv.decode<Day>(text, ',', csv.RecordOptions { trim_cells: true }) {
@@ -51,11 +77,62 @@ fn parse_readings(text: Str) -> Readings {
   readings
 }
 
-// Returns every day of the season, in order. A day that the record leaves out was dry.
+// The numbers of the days from `first` to `last` that have a reading, in order.
+fn days_read(readings: Readings, first: Int, last: Int) -> List<Int> {
+  claim result.is_sorted()
+  claim every day in result { first <= day <= last and has_reading(readings, day, day) }
+  claim every date, _ in readings {
+    if first <= date.day_number() <= last { result.has(date.day_number()) }
+  }
+
+  readings.keys().map(date => Int(date.day_number())).filter(day => first <= day <= last).sorted()
+}
+
+// Returns the gap that keeps the readings from covering the season. It steps from one reading to
+// the next, and not by days, so that a season of thousands of years is refused at once.
+fn find_gap(readings: Readings, season: Season) -> Gap? {
+  claim (result is none) == covers(readings, season)
+  claim if result is some(gap) { is_gap_to_name(gap, readings, season) }
+
+  first = season.first.day_number()
+  last = season.last.day_number()
+  days = days_read(readings, first, last)
+  if days.is_empty() and not readings.is_empty() {
+    return Gap { first: season.first, last: season.last }
+  }
+
+  // A gap stops at a reading, or at the day after the season.
+  stops = days + [last + 1]
+  var start: Int = first
+  for at, stop in stops {
+    invariant start == if at == 0 { first } else { stops[at - 1] + 1 }
+    invariant is_read_monthly(readings, first, min(start - 1, last))
+
+    prove not has_reading(readings, start, stop - 1)
+    if stop - start > max_gap_days {
+      prove not has_reading(readings, start, start + 30)
+      return Gap { first: Date.from_day_number(start), last: Date.from_day_number(stop - 1) }
+    }
+
+    start = stop + 1
+  }
+
+  none
+}
+
+// Returns every day of the season, in order. A day that the record leaves out was dry, but a record
+// that doesn't cover the season is refused.
 pub fn parse(text: Str, season: Season) -> List<Day> {
   claim if succeeds { is_every_day(result, season) }
   claim succeeds == any parse_readings(_) returned readings { covers(readings, season) }
+  claim every parse_readings(_) returned readings {
+    if succeeds {
+      every day in result { day.mm == (readings.get(day.date) else 0) }
+    }
+  }
 
   readings = parse_readings(text)
+  if find_gap(readings, season) is some(gap) { fail gap }
+
   season.first.through(season.last).map(date => Day { date, mm: readings.get(date) else 0 })
 }

@@ -13,7 +13,8 @@ fn three_days(text: Str) -> Text {
 test three_days {
   "date,mm\n"                             => "1:0.0 2:0.0 3:0.0"
   "date,mm\n2026-09-03, 4\n2026-09-01,12.5\n" => "1:12.5 2:0.0 3:4.0"
-  "date,mm\n2026-08-31,9\n2026-09-04,9\n" => "1:0.0 2:0.0 3:0.0"
+  "date,mm\n2026-08-31,9\n2026-09-04,9\n" => "no reading from 2026-09-01 to 2026-09-03; check the season's dates, or list dry days with 0"
+  "date,mm\n2026-08-31,9\n2026-09-02,0\n2026-09-04,9\n" => "1:0.0 2:0.0 3:0.0"
   "date,mm\n2026-09-02,1\n2026-09-02,1\n" => "2026-09-02 is listed twice"
   "date,mm\n2026-09-02,-1\n"              => "mm: has to be from 0 to 2000, on line 2"
   "date,mm\n2026-09-02,2000\n"            => "1:0.0 2:2000.0 3:0.0"
@@ -21,6 +22,36 @@ test three_days {
   "date,mm\n2026-09-02,\n"                => "mm: is empty, but must be a number with at most 1 decimal places, on line 2"
   "2026-09-02,5\n"                        => "date: there's no column with this name (no field matches '2026-09-02' or '5'), on line 1"
   ""                                      => "date: there's no column with this name, on line 1"
+}
+
+// The gap that a season is refused for, if there's a reading of 0 on each of these dates.
+fn gap_in(season: Str, dates: Str) -> Text {
+  text = "date,mm\n" + dates.words().map(date => "{date},0\n").join("")
+  _ = parse(text, book.parse("season {season}").season) catch Gap(gap) {
+    return "{gap.first} to {gap.last}"
+  }
+
+  "accepted"
+}
+
+test gap_in {
+  // Thirty days and then 31: with only the heading, at the start, in the middle and at the end.
+  "2026-09-01 to 2026-09-30", ""                                 => "accepted"
+  "2026-09-01 to 2026-10-01", ""                                 => "2026-09-01 to 2026-10-01"
+  "2026-09-01 to 2026-10-10", "2026-06-10 2026-10-01"            => "accepted"
+  "2026-09-01 to 2026-10-10", "2026-08-31 2026-10-02"            => "2026-09-01 to 2026-10-01"
+  "2028-02-01 to 2028-03-10", "2028-03-03 2028-02-01"            => "accepted"
+  "2028-02-01 to 2028-03-10", "2028-03-04 2028-02-01"            => "2028-02-02 to 2028-03-03"
+  "2026-09-01 to 2026-10-01", "2026-09-01 2027-01-01"            => "accepted"
+  "2026-09-01 to 2026-10-02", "2026-09-01 2026-10-03"            => "2026-09-02 to 2026-10-02"
+
+  // The earliest is named, though a later one is longer.
+  "2026-09-01 to 2026-12-31", "2026-12-20 2026-09-10 2026-10-12" => "2026-09-11 to 2026-10-11"
+
+  // The ends of the calendar.
+  "9999-12-01 to 9999-12-31", "9999-12-31"                       => "accepted"
+  "0001-01-01 to 9999-12-31", "0000-01-01"                       => "0001-01-01 to 9999-12-31"
+  "0001-01-01 to 9999-12-31", "0001-01-01 9999-12-31"            => "0001-01-02 to 9999-12-30"
 }
 
 // A slow model of README.md's rule. It splits the season's days at each reading, and returns the
