@@ -222,6 +222,104 @@ test "a season whose last year is mistyped isn't replayed" with scenarios {
   })
 }
 
+test "a bad line or a repeated date is reported before a gap in the rain" with scenarios {
+  with_tool(() => {
+    last_year = "date,mm\n2025-10-02,1\n"
+    expect compare("{small_ranch}\n2026-10-02 move Cria to Z", last_year)
+      == refused(1, "book: line 6: no pasture named Z is listed above this line")
+    expect compare(small_ranch, "{last_year}2025-10-03,-1")
+      == refused(1, "rain: mm: has to be from 0 to 2000, on line 3")
+    expect compare(small_ranch, "{last_year}2025-10-02,1")
+      == refused(1, "rain: 2025-10-02 is listed twice")
+
+    // This line can be read. Only a replay would show that it can't have happened.
+    expect compare("{small_ranch}\n2026-10-02 close A B", last_year)
+      == no_reading("2026-10-01", "2026-10-20")
+  })
+}
+
+fn from_september_to(last: Str) -> Text {
+  """
+    season 2026-09-01 to {last}
+    pasture Bajo 90 ha 1500 kg/ha rest 30
+    pasture Cerro 120 ha 1200 kg/ha rest 40
+    herd Cria in Bajo 80 cows
+    """
+}
+
+test "31 days without a reading are refused, and so is another year's file" with scenarios {
+  with_tool(() => {
+    unsorted = "date,mm\n2026-12-20,14\n2026-09-10,25\n2026-10-12,0\n"
+    expect compare(from_september_to("2026-12-31"), unsorted)
+      == no_reading("2026-09-11", "2026-10-11")
+    expect compare(from_september_to("2026-10-10"), "date,mm\n2026-08-31,20\n2026-10-02,12\n")
+      == no_reading("2026-09-01", "2026-10-01")
+    expect compare(from_september_to("2026-09-10"), "date,mm\n2025-09-04,22\n")
+      == no_reading("2026-09-01", "2026-09-10")
+  })
+}
+
+test "a drought is reported if a 0 follows every thirty days without a reading" with scenarios {
+  with_tool(() => {
+    expected = """
+      Season 2026-09-01 to 2026-12-01, with 0.0 mm of rain
+      Cattle: 80 cows
+
+      Grass, in kg of dry matter a hectare
+      Pasture   Old   New  Difference
+      Bajo      967   967           0
+      Cerro    1485  1485           0
+
+      Rest, in days
+      Pasture  Book  Grazed  Rested  Owed  Ready
+      Bajo     old   hard         0    60  in use
+               new   hard         0    60  in use
+      Cerro    old   -           92     0  now
+               new   -           92     0  now
+
+      Next moves (follow the new book)
+      Herd  Book  In    Cattle   Next move
+      Cria  old   Bajo  80 cows  move to Cerro
+            new   Bajo  80 cows  move to Cerro
+
+      The old book missed nothing.
+      """
+    drought = "date,mm\n2026-11-01,0\n2026-06-10,40\n2026-10-01,0\n"
+    expect compare(from_september_to("2026-12-01"), drought)
+      == CommandResult { stdout: "{expected}\n" }
+  })
+}
+
+test "a rain file with only its heading will do for thirty days" with scenarios {
+  with_tool(() => {
+    expected = """
+      Season 2026-09-01 to 2026-09-30, with 0.0 mm of rain
+      Cattle: 80 cows
+
+      Grass, in kg of dry matter a hectare
+      Pasture   Old   New  Difference
+      Bajo     1453  1453           0
+      Cerro    1419  1419           0
+
+      Rest, in days
+      Pasture  Book  Grazed  Rested  Owed  Ready
+      Bajo     old   light        0    30  in use
+               new   light        0    30  in use
+      Cerro    old   -           30     0  now
+               new   -           30     0  now
+
+      Next moves (follow the new book)
+      Herd  Book  In    Cattle   Next move
+      Cria  old   Bajo  80 cows  stay
+            new   Bajo  80 cows  stay
+
+      The old book missed nothing.
+      """
+    expect compare(from_september_to("2026-09-30"), "date,mm\n")
+      == CommandResult { stdout: "{expected}\n" }
+  })
+}
+
 test "an error in Python ends the run, and nothing is printed" with scenarios {
   with_tool(() => {
     OldBook.replay_season.answer_next(glue.LibraryError { message: "boom" })
