@@ -1,22 +1,7 @@
 # Notes
 
 ## Open questions
-SPEC.md is a short brief, so these were decided here. The owner may want them otherwise.
-
-- **The figures are placeholders, not measurements.** What each class eats, how grass grows, what
-  counts as hard grazing and when a herd should move all need a foreman's eye.
-- **The old book's moves are printed too, and it can name a pasture that's still owed rest.** The
-  brief asks for both books' moves, and also that no such move is recommended. So the old book's
-  move is shown for comparison only, with a warning wherever the new accounts forbid it.
-- **How much is eaten when cattle only pass through?** The book has dates but no hours. If a gate is
-  opened and closed on one day, the pasture behind it loses that day's rest, but is charged no grass
-  and owes no more rest than before. So one that's opened for water every day for a month stays
-  ready "now", and a herd can be sent there. Should such a day count as light grazing?
-- **Where are the cattle when a gate is closed?** They're taken to be back in the pasture that they
-  were last moved to. If they stayed on the other side, the foreman has to enter a move.
-- **What about cattle that are born, bought, sold or die?** There's no entry for them. A `herd` line
-  counts from the season's first day, even if it's written below later entries, so using one for a
-  purchase charges its pasture for grazing that never happened.
+None.
 
 ## Rules that must always hold
 1. Splitting or mixing herds never changes the head count in any class of cattle.
@@ -42,11 +27,14 @@ SPEC.md is a short brief, so these were decided here. The owner may want them ot
   herd goes to its host's pasture, and its name is free again. Herds that meet stay separate.
 - Gates aren't listed beforehand, and all are closed when the season opens. Opening one that's open,
   or closing one that isn't, is refused, since it means that an entry is missing.
+- When a gate closes, cattle are in the pasture that they were last moved to. If they stayed on the
+  other side, the foreman has to enter a move.
 - An entry that can't have happened on its day, or is dated outside the season, stops the run and
   names its line. The old book skips one that doesn't fit its own herds, and never sees one that's
   entered after the season. The report lists both.
 - The herd that eats the most chooses its move first, then by name. Two herds are never sent to the
   same or joined pastures. Between equal feed, the longer rested wins, and then the first listed.
+- The old book's move is shown for comparison only. One that the new accounts forbid has a "NO".
 - A ready date is the pasture's own. If it's open to one that will still be owed rest on that date,
   the report adds "but open to" and that one's name.
 - Where a pasture is open to several that are owed rest, the report names the one that's owed the

@@ -40,6 +40,13 @@ word, a pasture is listed before it's used, and `#` starts a comment.
     2026-10-20 close Bajo Cerro
     2026-11-10 mix Destete into Cria
 
+The book has dates but no hours. When cattle only pass through a pasture, as when its gate is opened
+and closed on one day, that costs it the day's rest, but isn't grazing. So a gate that's used every
+day has to be entered as open for all of that time.
+
+A `herd` line counts from the season's first day, wherever it's written. The book has no entry for
+births, purchases, sales or deaths.
+
 The rain is a CSV file with the columns `date` and `mm`. Each line is a reading, even one of 0 mm,
 and they can be in any order. The file is refused if:
 - more than 30 days of the season in a row have no reading, at its start, in its middle or at its
@@ -62,7 +69,7 @@ file that stops 30 days early still gives a report, without that month's rain.
 - A herd should move when its ground is grazed hard, or has less than a week's feed above 800 kg a
   hectare. It's sent to the rested ground with the most feed, if that's enough for a week.
 
-NOTES.md has the finer rules, and the open questions.
+NOTES.md has the finer rules.
 
 ## What's proved, and what's tested
 The proofs start from the book as it was read, and are about runs that finish. src/written.stet says

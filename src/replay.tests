@@ -50,6 +50,11 @@ test "the entries of one day count in the order of their lines" {
   expect replayed("03", [move, split]).herds.by_name.get("Lote")?.pasture == 1
 }
 
+test "a herd counts from the first day, wherever its line is" {
+  ranch = replayed("10", ["2026-10-09 split Lote from Cria 1 cow", "herd Toros in B 2 bulls"])
+  expect ranch.accounts[1].grazed_kg == 10 * 2 * 12
+}
+
 test "an entry that can't have happened is refused, with its line" {
   expect replayed("09", [
     "2026-10-05 split Lote from Cria 1 cow",
