@@ -110,7 +110,6 @@ fn find_gap(readings: Readings, season: Season) -> Gap? {
 
     prove not has_reading(readings, start, stop - 1)
     if stop - start > max_gap_days {
-      prove not has_reading(readings, start, start + 30)
       return Gap { first: Date.from_day_number(start), last: Date.from_day_number(stop - 1) }
     }
 
