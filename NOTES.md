@@ -14,6 +14,10 @@ None.
 7. No report is printed for a season that has more than 30 days in a row without a rain reading.
 8. A rain file is refused for a gap only as README.md says. In one that's accepted, each day has
    just the rain that's listed for it, or none.
+9. The stock balances in every class: opening, plus born, bought and class in, less sold, died and
+   class out, is the closing count.
+10. No herd is ever empty, and cattle that have gone neither eat nor keep a pasture from resting
+    after that day.
 
 ## Other rules
 - A day goes: its entries, in the order of their lines; then growth; then grazing, where the cattle
@@ -25,6 +29,8 @@ None.
 - If joined pastures are all bare, the cattle spread by area.
 - A split herd starts in its parent's pasture, and has to leave at least one animal behind. A mixed
   herd goes to its host's pasture, and its name is free again. Herds that meet stay separate.
+- A birth needs just one cow or heifer in the herd at that moment, however many calves it has.
+- Cattle that change class eat as their new class from that day. A herd can change class whole.
 - Gates aren't listed beforehand, and all are closed when the season opens. Opening one that's open,
   or closing one that isn't, is refused, since it means that an entry is missing.
 - When a gate closes, cattle are in the pasture that they were last moved to. If they stayed on the
@@ -43,8 +49,10 @@ None.
 - Names have to match exactly, with their capitals and accents.
 - Rain outside the season grows no grass. A date that's listed twice is refused, even there.
 - A line that can't be read in either file, or a date that's listed twice, is reported before a gap
-  in the rain. An entry that can't have happened comes after, since only a replay finds it.
+  in the rain. So is a birth of anything but calves, or a change of class that's never allowed. Any
+  other entry that can't have happened comes after, since only a replay finds it.
 - A season's length has no limit of its own.
 - Numbers are refused beyond 1,000,000 ha, 50,000 kg/ha, 1,000 days of rest, 10,000,000 head of a
   class on a line, or 2,000 mm in a day. Areas and rain take one decimal, written with a point.
   Thousands aren't marked, so an area of 1.200 is refused. Rain may have extra zeros, as in 8.500.
+- The limit on head is for a line, so births and purchases can take a herd past it.
