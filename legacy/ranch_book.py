@@ -134,6 +134,15 @@ class RanchBook:
         host.heads = host.heads + joining.heads
         del self.herds[name]
 
+    def remove(self, name, heads):
+        """A sale or a death. The herd ends with its last animal."""
+        herd = self.find_herd(name)
+        if not heads <= herd.heads:
+            raise CannotFollow(name)
+        herd.heads = herd.heads - heads
+        if herd.heads.total() == 0:
+            del self.herds[name]
+
     def wanted_by_pasture(self):
         wanted_kg = Counter()
         for herd in self.herds.values():

@@ -26,6 +26,8 @@ pub type Action =
   | mix(herd: Text, into: Text)
   | open(Gate)
   | close(Gate)
+  | sold(herd: Text, heads: Heads)
+  | died(herd: Text, heads: Heads)
 
 pub data Entry { line: Size, happened: Date, entered: Date, action: Action }
 
@@ -177,9 +179,11 @@ fn Book.parse_action(self, words: [Str]) -> Action {
     ["mix", herd, "into", host] => :mix(herd, host)
     ["open", a, b] => :open(@parse_gate(a, b))
     ["close", a, b] => :close(@parse_gate(a, b))
+    ["sold", herd, ..] => :sold(herd, parse_heads(words[2..]))
+    ["died", herd, ..] => :died(herd, parse_heads(words[2..]))
     else => fail mistake(
       "expected `move HERD to PASTURE`, `split NEW from HERD COUNTS`, `mix HERD into HERD`, "
-        + "`open PASTURE PASTURE` or `close PASTURE PASTURE`"
+        + "`open PASTURE PASTURE`, `close PASTURE PASTURE`, `sold HERD COUNTS` or `died HERD COUNTS`"
     )
   }
 }

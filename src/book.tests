@@ -50,6 +50,31 @@ test "every kind of line is read" {
     == [(5, 3, 3), (6, 2, 20), (8, 5, 5), (9, 1, 1), (10, 30, 30)]
 }
 
+// The action that's read from an entry with these words.
+fn action(words: Str) -> Action { parse("{opening}\n2026-09-09 {words}").entries[0].action }
+
+test "each change of stock is read" {
+  expect action("sold Cria 6 cows 1 bull") == :sold("Cria", Heads { cows: 6, bulls: 1 })
+  expect action("died Cria 1 cow entered 2026-10-02") == :died("Cria", Heads { cows: 1 })
+}
+
+test "every entry's counts are written and limited as a split's are" {
+  start = each("sold Cria", "died Cria")
+  counts = each(
+    "",
+    "3",
+    "calves",
+    "0 calves",
+    "10000000 calves",
+    "10000001 calves",
+    "1.200 calves",
+    "9 sheep",
+    "1 calf 2 calves",
+  )
+  expect refusal("2026-09-09 {start} {counts}")
+    == refusal("2026-09-09 split Lote from Cria {counts}")
+}
+
 test "a book has to begin with its season" {
   expect parse(each("", "# nothing", "pasture Bajo 80 ha 1400 kg/ha rest 30")) fails BookError {
     line: 1,

@@ -1,4 +1,4 @@
-// Follows herds through moves, splits and mixing.
+// Follows herds through moves, splits and mixing, and as cattle come and go.
 import ./cattle { Class, Heads }
 
 // `pasture` is a position in the book's list of pastures.
@@ -54,6 +54,10 @@ pub spec fn is_moved(
     and every other: Text { other == name or after.get(other) == before.get(other) }
 }
 
+pub spec fn has_cattle(herds: Map<Text, Herd>, name: Text, heads: Heads) -> Bool {
+  herds.has(name) and every class: Class { heads.of(class) <= count(herds, name, class) }
+}
+
 // The new name is free, and the herd has all the cattle that are drawn out, and at least one more.
 pub spec fn can_split(herds: Map<Text, Herd>, name: Text, new_name: Text, heads: Heads) -> Bool {
   herds.get(name) is some(herd)
@@ -94,6 +98,20 @@ pub spec fn is_mixed(
     and every other: Text {
       other == name or other == into or after.get(other) == before.get(other)
     }
+}
+
+// The herd has lost these cattle. It stays where it was, unless they were all that it had.
+pub spec fn is_removed(
+  before: Map<Text, Herd>,
+  after: Map<Text, Herd>,
+  name: Text,
+  heads: Heads,
+) -> Bool {
+  place(after, name) == (if before.get(name)?.heads == heads { none } else { place(before, name) })
+    and (every class: Class {
+      count(after, name, class) == count(before, name, class) - heads.of(class)
+    })
+    and every other: Text { other == name or after.get(other) == before.get(other) }
 }
 
 fn Herds.named(self, name: Str) -> Herd { @by_name.get(name) else fail HerdError.unknown(name) }
@@ -142,4 +160,19 @@ pub fn Herds.mix(edit self, name: Str, into: Str) {
 
   @by_name[into] = Herd { ..host, heads: host.heads.plus(joining.heads) }
   _ = @by_name.swap_remove(name)
+}
+
+// Takes cattle off the ranch. A herd ends with its last animal, and its name becomes free.
+pub fn Herds.remove(edit self, name: Str, heads: Heads) {
+  claim succeeds == has_cattle(old @by_name, name, heads)
+  claim if succeeds { is_removed(old @by_name, @by_name, name, heads) }
+  claim if fails { identical(self, old self) }
+
+  herd = @named(name)
+  left = herd.heads.minus(heads) else fail HerdError.too_few(name, herd.heads)
+  if left.is_empty() {
+    _ = @by_name.swap_remove(name)
+  } else {
+    @by_name[name] = Herd { ..herd, heads: left }
+  }
 }

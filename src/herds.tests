@@ -35,3 +35,21 @@ test "a split or a mix that can't have happened is refused" {
   expect herds.mix("Cria", "Lote") fails :unknown("Lote")
   expect herds.by_name == two_herds().by_name
 }
+
+test "a herd ends with its last animal, and its name can be used again" {
+  var herds = two_herds()
+  herds.remove("Toros", Heads { bulls: 4 })
+  expect herds.named("Toros") == Herd { pasture: 1, heads: Heads { calves: 1 } }
+
+  herds.remove("Toros", Heads { calves: 1 })
+  expect herds.by_name.keys() == ["Cria"]
+  expect herds.split("Cria", "Toros", Heads { cows: 1 }) succeeds
+}
+
+test "cattle that a herd doesn't have can't leave it" {
+  var herds = two_herds()
+  expect herds.remove("Cria", Heads { cows: 1, calves: 81 }) fails :too_few("Cria", _)
+  expect herds.remove("Cria", Heads { bulls: 1 }) fails :too_few("Cria", _)
+  expect herds.remove("Lote", Heads { cows: 1 }) fails :unknown("Lote")
+  expect herds.by_name == two_herds().by_name
+}

@@ -169,6 +169,17 @@ test "a book with nothing in it but a season" with scenarios {
   })
 }
 
+test "steers that were sold stop eating, and no pasture is set aside for them" with scenarios {
+  with_tool(() => {
+    move = "2026-10-30 move Novillos to Bajo entered 2026-11-14"
+    sale = "2026-10-20 sold Novillos 130 steers"
+    unsold = compare(spring_book.replace(move, ""), spring_rain).stdout
+    sold = compare(spring_book.replace(move, sale), spring_rain).stdout
+    expect unsold.contains("\nMonte    1435  1435 ") and unsold.contains("Novillos")
+    expect sold.contains("\nMonte    2132  2132 ") and not sold.contains("Novillos")
+  })
+}
+
 fn refused(exit_code: u8, message: Str) -> CommandResult {
   CommandResult { exit_code, stderr: "herds: {message}\n" }
 }

@@ -7,6 +7,7 @@ import ./book { Book }
 import ./cattle { Class }
 import ./old_book { OldBook, Soil, Sward }
 import ./rain
+import ./ranch { Ranch }
 import ./replay
 import ./report { Comparison }
 
@@ -20,7 +21,16 @@ table Field | hectares: Int | kg_per_ha: Int | rest: Int | owed: Int {
 
 type Name = red | black | white
 type Few = Int where 0 <= it <= 6
-type Event = move(Name, Field) | split(Name, Name, Few, Few) | mix(Name, Name) | swing(Field, Field)
+
+type Event =
+  | move(Name, Field)
+  | split(Name, Name, Few, Few)
+  | mix(Name, Name)
+  | swing(Field, Field)
+  | stock(Name, StockEvent)
+
+type Loss = sold | died
+type StockEvent = lose(Loss, sixths: Few)
 
 // An event happens `wait` days after the one before it, and is entered `delay` days after that.
 data Step { wait: Few, delay: Few, event: Event }
@@ -90,6 +100,26 @@ fn Model.apply(edit self, event: Event) -> Text? {
       @gates.retain(gate => gate != (a, b) and gate != (b, a))
       if not was_open { @gates.extend([(a, b), (b, a)]) }
       "{if was_open { "close" } else { "open" }} {a.name} {b.name}"
+    }
+    :stock(herd, change) => @change_stock(herd, change)
+  }
+}
+
+fn counts_text(animals: [Animal]) -> Text {
+  animals.group_by(animal => animal.class).map((class, lot) => "{lot.size} {class}").join(" ")
+}
+
+fn Model.change_stock(edit self, herd: Name, change: StockEvent) -> Text? {
+  members = @animals.filter(animal => animal.herd == herd)
+  match change {
+    :lose(loss, sixths) => {
+      gone = members.last_items((members.size * sixths).ceil_div(6))
+      if gone.is_empty() { return none }
+      for animal in gone {
+        _ = @animals.remove(@animals.find(animal) else panic("it's a member"))
+      }
+
+      "{loss.name} {herd.name} {counts_text(gone)}"
     }
   }
 }
@@ -346,8 +376,24 @@ test "with no gates and nothing late, the two books agree" (steps: Steps, last_w
   expect Map.of_pairs(closing.herds.map((name, it) => (name, it.advice))) == advice.recommend(ranch)
 }
 
-test "the old book keeps every head, however muddled it gets" (steps: Steps, last_wait: Few) {
+test "the old book has the herds that the new one would, from entries as they're entered" (
+  steps: Steps,
+  last_wait: Few,
+) {
   season = modeled(steps, last_wait)
+  var ranch = Ranch.opening(season.book), skipped_lines = List<Size>()
+  for entry in season.book.entries.sorted_by(entry => entry.entered) {
+    if entry.entered > season.book.season.last or entry.action is :open(_) | :close(_) { continue }
+    ranch.apply(entry.action) catch _ { skipped_lines.push(entry.line) }
+  }
+
+  closing = OldBook.replay_season(season.book, season.days)
+  expect closing.skipped_lines == skipped_lines
+  expect Map.of_pairs(closing.herds.map((name, it) => (name, it.herd))) == ranch.herds.by_name
+}
+
+test "the old book keeps every head, however muddled it gets" (steps: Steps, last_wait: Few) {
+  season = modeled(steps.filter(step => step.event is not :stock(_, _)), last_wait)
   heads = OldBook.replay_season(season.book, season.days).herds.map((_, it) => it.herd.heads)
   expect Class.all.map(class => heads.sum(it => it.of(class))) == [17, 0, 0, 0, 8]
 }

@@ -36,6 +36,8 @@ def enter(ranch, action):
             ranch.split(herd, new_herd, Counter(heads._asdict()))
         case Action.mix(herd, into):
             ranch.mix(herd, into)
+        case Action.sold(herd, heads) | Action.died(herd, heads):
+            ranch.remove(herd, Counter(heads._asdict()))
         case Action.open() | Action.close():
             pass  # The old book has no place for gates.
 

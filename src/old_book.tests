@@ -151,6 +151,17 @@ test "the old book skips a split that doesn't fit its herds, and changes nothing
 
 expect old_replay(["2026-10-02 mix Cria into Cria"]).skipped_lines == [5]
 
+test "the old book feeds cattle that were sold until the sale is entered" {
+  closing = old_replay(["2026-10-05 sold Cria 30 cows entered 2026-10-15"])
+  expect closing.herds.is_empty()
+  expect closing.accounts[0].grazed_kg == 14 * 300 and closing.accounts[0].rested_days == 5
+}
+
+test "the old book skips the whole of a change of stock that doesn't fit its herds" {
+  entry = each("sold Cria 31 cows", "died Cria 1 cow 1 calf", "sold Lote 1 cow")
+  expect old_replay(["2026-10-03 {entry}"]) == OldAccounts { ..old_replay([]), skipped_lines: [5] }
+}
+
 // Replays one day in both books, expects them to agree, and returns the advice for each herd.
 fn agreed_advice(lines: [Text]) -> Map<Text, Advice> {
   season_book = book.parse("season 2026-10-01 to 2026-10-01\n{lines.join("\n")}")

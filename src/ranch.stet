@@ -1,8 +1,12 @@
 // The new grazing accounts: the whole ranch, one entry and one day at a time.
 import ./accounts { Account, Usage, rest_earned }
 import ./book { Action, Book, Pasture }
+import ./cattle { Class }
 import ./gates { Gates, is_walk, walk_stays_in_group }
-import ./herds { Herds, can_split, is_mixed, is_moved, is_split, same_cattle }
+import ./herds {
+  Herds, can_split, has_cattle, head_count, is_mixed, is_moved, is_removed, is_split,
+}
+import ./stock { net_change }
 
 // Each list has an item for each pasture.
 pub type Ranch {
@@ -83,14 +87,20 @@ pub spec fn can_happen(ranch: Ranch, action: Action) -> Bool {
     :mix(herd, into) => herd != into and herds.has(herd) and herds.has(into)
     :open(gate) => not ranch.gates.is_open(gate)
     :close(gate) => ranch.gates.is_open(gate)
+    :sold(herd, heads) | :died(herd, heads) => has_cattle(herds, herd, heads)
   }
 }
 
 pub fn Ranch.apply(edit self, action: Action) {
   claim succeeds == can_happen(old self, action)
   claim if fails { identical(self, old self) }
-  claim same_cattle(@herds.by_name, old @herds.by_name)
   claim @accounts == old @accounts and @pastures == old @pastures
+  claim if succeeds {
+    every class: Class {
+      head_count(@herds.by_name, class)
+        == head_count(old @herds.by_name, class) + net_change(action, class)
+    }
+  }
 
   // It leaves the herds and the gates as it says, and changes nothing else about them.
   claim if succeeds {
@@ -100,6 +110,7 @@ pub fn Ranch.apply(edit self, action: Action) {
       :split(herd, new_herd, heads) => is_split(before, @herds.by_name, herd, new_herd, heads)
       :mix(herd, into) => is_mixed(before, @herds.by_name, herd, into)
       :open(_) | :close(_) => identical(@herds.by_name, before)
+      :sold(herd, heads) | :died(herd, heads) => is_removed(before, @herds.by_name, herd, heads)
     }
   }
 
@@ -108,7 +119,7 @@ pub fn Ranch.apply(edit self, action: Action) {
     match action {
       :open(gate) => @gates.open_now == before + [gate]
       :close(gate) => @gates.open_now == before.filter(other => not other.is_same_as(gate))
-      :move(_, _) | :split(_, _, _) | :mix(_, _) => @gates.open_now == before
+      else => @gates.open_now == before
     }
   }
 
@@ -122,6 +133,7 @@ pub fn Ranch.apply(edit self, action: Action) {
     :mix(herd, into) => @herds.mix(herd, into)
     :open(gate) => @gates.open(gate)
     :close(gate) => @gates.close(gate)
+    :sold(herd, heads) | :died(herd, heads) => @herds.remove(herd, heads)
   }
 
   reached_now = within_reach(@herds, @gates)

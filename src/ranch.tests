@@ -1,3 +1,4 @@
+import ./cattle { Heads }
 import ./gates { Gate }
 
 // The 30 cows in A want 300 kg a day. Nothing grows in these tests, to keep the sums plain.
@@ -75,6 +76,15 @@ test "rest begins on the day after the cattle leave" {
   expect ranch.rest()[0] == (0, 30)
   ranch.pass_day([])
   expect ranch.rest()[0] == (1, 29)
+}
+
+test "cattle don't eat on the day they go, but all that they could reach loses its rest" {
+  var ranch = three_pastures([1000, 1000, 1000])
+  ranch.pass_day([:open(a_b)])
+  ranch.pass_day([:sold("Cria", Heads { cows: 30 })])
+  expect ranch.grazed() == [150, 150, 0] and ranch.rest() == [(0, 30), (0, 30), (2, 3)]
+  ranch.pass_day([])
+  expect ranch.rest() == [(1, 29), (1, 29), (3, 2)]
 }
 
 test "sharing out the feed neither adds to it nor loses any" (
