@@ -134,6 +134,22 @@ class RanchBook:
         host.heads = host.heads + joining.heads
         del self.herds[name]
 
+    def start(self, name, pasture, heads):
+        if name in self.herds:
+            raise CannotFollow(name)
+        self.herds[name] = Herd(pasture, heads)
+        self.trodden_today.add(pasture)
+
+    def add(self, name, heads):
+        herd = self.find_herd(name)
+        herd.heads = herd.heads + heads
+
+    def calve(self, name, calves):
+        heads = self.find_herd(name).heads
+        if heads["cows"] == 0 and heads["heifers"] == 0:
+            raise CannotFollow(name)
+        self.add(name, Counter(calves=calves))
+
     def remove(self, name, heads):
         """A sale or a death. The herd ends with its last animal."""
         herd = self.find_herd(name)

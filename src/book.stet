@@ -26,6 +26,9 @@ pub type Action =
   | mix(herd: Text, into: Text)
   | open(Gate)
   | close(Gate)
+  | born(herd: Text, calves: Size)
+  | bought(herd: Text, heads: Heads)
+  | bought_in(new_herd: Text, pasture: Size, heads: Heads)
   | sold(herd: Text, heads: Heads)
   | died(herd: Text, heads: Heads)
 
@@ -136,6 +139,12 @@ fn parse_heads(words: [Str]) -> Heads {
   heads
 }
 
+fn parse_calves(words: [Str]) -> Size {
+  heads = parse_heads(words)
+  if heads != (Heads { calves: heads.calves }) { fail mistake("only calves can be born") }
+  heads.calves
+}
+
 fn parse_hectares(word: Str) -> Hectares? {
   // `read` allows extra zeros, but in Uruguay 1.200 is twelve hundred.
   if word.cut('.').1 is some(decimals) and decimals.size > 1 { return none }
@@ -179,11 +188,17 @@ fn Book.parse_action(self, words: [Str]) -> Action {
     ["mix", herd, "into", host] => :mix(herd, host)
     ["open", a, b] => :open(@parse_gate(a, b))
     ["close", a, b] => :close(@parse_gate(a, b))
+    ["born", herd, ..] => :born(herd, parse_calves(words[2..]))
+    ["bought", new_herd, "in", pasture, ..] =>
+      :bought_in(new_herd, @find_pasture(pasture), parse_heads(words[4..]))
+    ["bought", herd, ..] => :bought(herd, parse_heads(words[2..]))
     ["sold", herd, ..] => :sold(herd, parse_heads(words[2..]))
     ["died", herd, ..] => :died(herd, parse_heads(words[2..]))
     else => fail mistake(
       "expected `move HERD to PASTURE`, `split NEW from HERD COUNTS`, `mix HERD into HERD`, "
-        + "`open PASTURE PASTURE`, `close PASTURE PASTURE`, `sold HERD COUNTS` or `died HERD COUNTS`"
+        + "`open PASTURE PASTURE`, `close PASTURE PASTURE`, `born HERD COUNT calves`, "
+        + "`bought HERD COUNTS`, `bought NEW in PASTURE COUNTS`, `sold HERD COUNTS` or "
+        + "`died HERD COUNTS`"
     )
   }
 }

@@ -54,12 +54,22 @@ test "every kind of line is read" {
 fn action(words: Str) -> Action { parse("{opening}\n2026-09-09 {words}").entries[0].action }
 
 test "each change of stock is read" {
+  expect action("born Cria 1 calf") == :born("Cria", 1)
+  expect action("bought Cria 2 bulls 1 heifer") == :bought("Cria", Heads { bulls: 2, heifers: 1 })
+  expect action("bought Lote in Cañada 60 steers") == :bought_in("Lote", 1, Heads { steers: 60 })
+  expect action("bought in 2 bulls") == :bought("in", Heads { bulls: 2 })
   expect action("sold Cria 6 cows 1 bull") == :sold("Cria", Heads { cows: 6, bulls: 1 })
   expect action("died Cria 1 cow entered 2026-10-02") == :died("Cria", Heads { cows: 1 })
 }
 
+test refusal {
+  "2026-09-09 born Cria 2 heifers"       => "only calves can be born"
+  "2026-09-09 born Cria 2 calves 1 bull" => "only calves can be born"
+  "2026-09-09 bought Lote in Alto 1 cow" => "no pasture named Alto is listed above this line"
+}
+
 test "every entry's counts are written and limited as a split's are" {
-  start = each("sold Cria", "died Cria")
+  start = each("born Cria", "bought Cria", "bought Lote in Bajo", "sold Cria", "died Cria")
   counts = each(
     "",
     "3",

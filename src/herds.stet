@@ -12,6 +12,7 @@ pub type HerdError =
   | too_few(Text, Heads)
   | none_left(Text)
   | mixed_with_itself(Text)
+  | no_mother(Text)
 
 HerdError is Shown {
   fn text(self) -> Text {
@@ -21,6 +22,7 @@ HerdError is Shown {
       :too_few(name, heads) => "{name} has only {heads} on that day"
       :none_left(name) => "the split would leave no cattle in {name}"
       :mixed_with_itself(name) => "{name} can't be mixed into itself"
+      :no_mother(name) => "{name} has no cow or heifer on that day"
     }
   }
 }
@@ -100,6 +102,25 @@ pub spec fn is_mixed(
     }
 }
 
+pub spec fn has_mother(herds: Map<Text, Herd>, name: Text) -> Bool {
+  count(herds, name, :cows) > 0 or count(herds, name, :heifers) > 0
+}
+
+// The herd has gained these cattle, and is in this pasture.
+pub spec fn is_added(
+  before: Map<Text, Herd>,
+  after: Map<Text, Herd>,
+  name: Text,
+  heads: Heads,
+  pasture: Size?,
+) -> Bool {
+  place(after, name) == pasture
+    and (every class: Class {
+      count(after, name, class) == count(before, name, class) + heads.of(class)
+    })
+    and every other: Text { other == name or after.get(other) == before.get(other) }
+}
+
 // The herd has lost these cattle. It stays where it was, unless they were all that it had.
 pub spec fn is_removed(
   before: Map<Text, Herd>,
@@ -160,6 +181,40 @@ pub fn Herds.mix(edit self, name: Str, into: Str) {
 
   @by_name[into] = Herd { ..host, heads: host.heads.plus(joining.heads) }
   _ = @by_name.swap_remove(name)
+}
+
+pub fn Herds.start(edit self, name: Str, pasture: Size, heads: Heads) {
+  claim succeeds == not (old @by_name).has(name)
+  claim if succeeds { is_added(old @by_name, @by_name, name, heads, pasture) }
+  claim if fails { identical(self, old self) }
+
+  if @by_name.has(name) { fail HerdError.name_taken(name) }
+  @by_name[name] = Herd { pasture, heads }
+}
+
+pub fn Herds.add(edit self, name: Str, heads: Heads) {
+  claim succeeds == (old @by_name).has(name)
+  claim if succeeds {
+    is_added(old @by_name, @by_name, name, heads, place(old @by_name, name))
+  }
+
+  claim if fails { identical(self, old self) }
+
+  herd = @named(name)
+  @by_name[name] = Herd { ..herd, heads: herd.heads.plus(heads) }
+}
+
+pub fn Herds.calve(edit self, name: Str, calves: Size) {
+  claim succeeds == has_mother(old @by_name, name)
+  claim if succeeds {
+    is_added(old @by_name, @by_name, name, Heads { calves }, place(old @by_name, name))
+  } else {
+    identical(self, old self)
+  }
+
+  heads = @named(name).heads
+  if heads.cows == 0 and heads.heifers == 0 { fail HerdError.no_mother(name) }
+  @add(name, Heads { calves })
 }
 
 // Takes cattle off the ranch. A herd ends with its last animal, and its name becomes free.

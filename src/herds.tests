@@ -53,3 +53,24 @@ test "cattle that a herd doesn't have can't leave it" {
   expect herds.remove("Lote", Heads { cows: 1 }) fails :unknown("Lote")
   expect herds.by_name == two_herds().by_name
 }
+
+test "bought cattle join a herd that exists, or start one whose name is free" {
+  var herds = two_herds()
+  expect herds.add("Lote", Heads { cows: 1 }) fails :unknown("Lote")
+  expect herds.start("Toros", 1, Heads { bulls: 1 }) fails :name_taken("Toros")
+
+  herds.start("Lote", 2, Heads { steers: 60 })
+  herds.add("Lote", Heads { steers: 1, cows: 2 })
+  expect herds.named("Lote") == Herd { pasture: 2, heads: Heads { cows: 2, steers: 61 } }
+}
+
+test "calves are born only to a herd with a cow or a heifer" {
+  var herds = two_herds()
+  expect herds.calve("Lote", 1) fails :unknown("Lote")
+  herds.add("Toros", Heads { steers: 1 })
+  expect herds.calve("Toros", 1) fails :no_mother("Toros")
+
+  herds.add("Toros", each(Heads { cows: 1 }, Heads { heifers: 1 }))
+  herds.calve("Toros", 30)
+  expect herds.named("Toros").heads.calves == 31
+}

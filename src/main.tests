@@ -203,6 +203,39 @@ test "bad input is named, and nothing is printed" with scenarios {
   })
 }
 
+// These lines begin at the book's fourth.
+fn refusal_of(lines: [Text]) -> CommandResult {
+  opening = """
+    season 2026-10-01 to 2026-10-10
+    pasture Bajo 20 ha 1500 kg/ha rest 10
+    pasture Cerro 30 ha 1400 kg/ha rest 10
+    """
+  compare("{opening}\n{lines.join("\n")}", "date,mm\n2026-10-03,20\n")
+}
+
+test "a change of stock that can't have happened is refused, with its line" with scenarios {
+  with_tool(() => {
+    steers = "herd Novillos in Bajo 10 steers"
+    expect refusal_of([
+      steers,
+      "2026-10-06 bought Novillos 20 steers",
+      "2026-10-05 sold Novillos 15 steers entered 2026-10-08",
+    ]) == refused(1, "book: line 6: Novillos has only 10 steers on that day")
+    expect refusal_of([
+      "herd Cria in Bajo 10 cows 2 bulls",
+      "2026-10-04 sold Cria 10 cows",
+      "2026-10-04 born Cria 3 calves",
+    ]) == refused(1, "book: line 6: Cria has no cow or heifer on that day")
+    expect refusal_of([
+      steers,
+      "2026-10-04 sold Novillos 10 steers",
+      "2026-10-05 bought Novillos 12 steers",
+    ]) == refused(1, "book: line 6: there's no herd named Novillos on that day")
+    expect refusal_of([steers, "2026-10-04 bought Novillos in Cerro 1 steer"])
+      == refused(1, "book: line 5: there's already a herd named Novillos on that day")
+  })
+}
+
 fn no_reading(first: Str, last: Str) -> CommandResult {
   remedy = "check the season's dates, or list dry days with 0"
   refused(1, "rain: no reading from {first} to {last}; {remedy}")

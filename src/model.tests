@@ -30,7 +30,17 @@ type Event =
   | stock(Name, StockEvent)
 
 type Loss = sold | died
-type StockEvent = lose(Loss, sixths: Few)
+
+table Kind | eats_kg: Int {
+  cows     | 10
+  bulls    | 12
+  steers   | 9
+  heifers  | 7
+  calves   | 4
+}
+
+// A purchase has one kind of cattle or two. With a field, it starts a herd.
+type StockEvent = calve(Few) | buy(Field?, Kind, Few, Kind, Few) | lose(Loss, sixths: Few)
 
 // An event happens `wait` days after the one before it, and is entered `delay` days after that.
 data Step { wait: Few, delay: Few, event: Event }
@@ -106,12 +116,30 @@ fn Model.apply(edit self, event: Event) -> Text? {
 }
 
 fn counts_text(animals: [Animal]) -> Text {
-  animals.group_by(animal => animal.class).map((class, lot) => "{lot.size} {class}").join(" ")
+  animals.group_by(animal => animal.class).map((class, all) => "{all.size} {class}").join(" ")
+}
+
+fn lot(count: Int, kind: Kind, herd: Name, field: Field) -> List<Animal> {
+  List.filled(count, Animal { class: kind.name, eats_kg: kind.eats_kg, herd, field })
 }
 
 fn Model.change_stock(edit self, herd: Name, change: StockEvent) -> Text? {
   members = @animals.filter(animal => animal.herd == herd)
   match change {
+    :calve(count) => {
+      mother = try members.first_where(it => it.class == "cows" or it.class == "heifers")
+      if count == 0 { return none }
+      @animals += lot(count, :calves, herd, mother.field)
+      "born {herd.name} {count} calves"
+    }
+    :buy(start_in, kind, count, other_kind, other_count) => {
+      if (start_in is none) == members.is_empty() or count + other_count == 0 { return none }
+      field = start_in else members[0].field
+      arrivals = lot(count, kind, herd, field) + lot(other_count, other_kind, herd, field)
+      @animals += arrivals
+      place = if start_in is none { "" } else { " in {field.name}" }
+      "bought {herd.name}{place} {counts_text(arrivals)}"
+    }
     :lose(loss, sixths) => {
       gone = members.last_items((members.size * sixths).ceil_div(6))
       if gone.is_empty() { return none }

@@ -36,6 +36,12 @@ def enter(ranch, action):
             ranch.split(herd, new_herd, Counter(heads._asdict()))
         case Action.mix(herd, into):
             ranch.mix(herd, into)
+        case Action.born(herd, calves):
+            ranch.calve(herd, calves)
+        case Action.bought(herd, heads):
+            ranch.add(herd, Counter(heads._asdict()))
+        case Action.bought_in(new_herd, pasture, heads):
+            ranch.start(new_herd, pasture, Counter(heads._asdict()))
         case Action.sold(herd, heads) | Action.died(herd, heads):
             ranch.remove(herd, Counter(heads._asdict()))
         case Action.open() | Action.close():

@@ -158,8 +158,25 @@ test "the old book feeds cattle that were sold until the sale is entered" {
 }
 
 test "the old book skips the whole of a change of stock that doesn't fit its herds" {
-  entry = each("sold Cria 31 cows", "died Cria 1 cow 1 calf", "sold Lote 1 cow")
+  entry = each(
+    "sold Cria 31 cows",
+    "died Cria 1 cow 1 calf",
+    "sold Lote 1 cow",
+    "born Lote 1 calf",
+    "bought Lote 1 cow",
+    "bought Cria in B 1 cow",
+  )
   expect old_replay(["2026-10-03 {entry}"]) == OldAccounts { ..old_replay([]), skipped_lines: [5] }
+}
+
+test "the old book skips a birth until it knows of a cow or a heifer in the herd" {
+  closing = old_replay([
+    "2026-10-01 bought Lote in B 1 bull 1 steer 1 calf",
+    "2026-10-02 bought Lote 1 {each("cow", "heifer")} entered 2026-10-04",
+    "2026-10-03 born Lote 2 calves",
+    "2026-10-05 born Lote 4 calves",
+  ])
+  expect closing.skipped_lines == [7] and closing.herds.get("Lote")?.herd.heads.calves == 5
 }
 
 // Replays one day in both books, expects them to agree, and returns the advice for each herd.

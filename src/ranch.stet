@@ -1,10 +1,11 @@
 // The new grazing accounts: the whole ranch, one entry and one day at a time.
 import ./accounts { Account, Usage, rest_earned }
 import ./book { Action, Book, Pasture }
-import ./cattle { Class }
+import ./cattle { Class, Heads }
 import ./gates { Gates, is_walk, walk_stays_in_group }
 import ./herds {
-  Herds, can_split, has_cattle, head_count, is_mixed, is_moved, is_removed, is_split,
+  Herds, can_split, has_cattle, has_mother, head_count, is_added, is_mixed, is_moved, is_removed,
+  is_split, place,
 }
 import ./stock { net_change }
 
@@ -87,6 +88,9 @@ pub spec fn can_happen(ranch: Ranch, action: Action) -> Bool {
     :mix(herd, into) => herd != into and herds.has(herd) and herds.has(into)
     :open(gate) => not ranch.gates.is_open(gate)
     :close(gate) => ranch.gates.is_open(gate)
+    :born(herd, _) => has_mother(herds, herd)
+    :bought(herd, _) => herds.has(herd)
+    :bought_in(new_herd, _, _) => not herds.has(new_herd)
     :sold(herd, heads) | :died(herd, heads) => has_cattle(herds, herd, heads)
   }
 }
@@ -110,6 +114,10 @@ pub fn Ranch.apply(edit self, action: Action) {
       :split(herd, new_herd, heads) => is_split(before, @herds.by_name, herd, new_herd, heads)
       :mix(herd, into) => is_mixed(before, @herds.by_name, herd, into)
       :open(_) | :close(_) => identical(@herds.by_name, before)
+      :born(herd, calves) =>
+        is_added(before, @herds.by_name, herd, Heads { calves }, place(before, herd))
+      :bought(herd, heads) => is_added(before, @herds.by_name, herd, heads, place(before, herd))
+      :bought_in(herd, pasture, heads) => is_added(before, @herds.by_name, herd, heads, pasture)
       :sold(herd, heads) | :died(herd, heads) => is_removed(before, @herds.by_name, herd, heads)
     }
   }
@@ -133,6 +141,9 @@ pub fn Ranch.apply(edit self, action: Action) {
     :mix(herd, into) => @herds.mix(herd, into)
     :open(gate) => @gates.open(gate)
     :close(gate) => @gates.close(gate)
+    :born(herd, calves) => @herds.calve(herd, calves)
+    :bought(herd, heads) => @herds.add(herd, heads)
+    :bought_in(new_herd, pasture, heads) => @herds.start(new_herd, pasture, heads)
     :sold(herd, heads) | :died(herd, heads) => @herds.remove(herd, heads)
   }
 

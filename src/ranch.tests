@@ -87,6 +87,18 @@ test "cattle don't eat on the day they go, but all that they could reach loses i
   expect ranch.rest() == [(1, 29), (1, 29), (3, 2)]
 }
 
+test "bought cattle eat on the day they arrive, even on ground that's owed rest" {
+  var ranch = three_pastures([1000, 1000, 1000])
+  ranch.pass_day([:bought_in("Lote", 1, Heads { steers: 10 }), :born("Cria", 5)])
+  expect ranch.grazed() == [320, 90, 0] and ranch.rest() == [(0, 30), (0, 30), (1, 4)]
+}
+
+test "cattle that are bought and sold on one day only pass through" {
+  var ranch = three_pastures([1000, 1000, 1000])
+  ranch.pass_day([:bought_in("Paso", 1, Heads { cows: 9 }), :sold("Paso", Heads { cows: 9 })])
+  expect ranch.grazed() == [300, 0, 0] and ranch.rest() == [(0, 30), (0, 5), (1, 4)]
+}
+
 test "sharing out the feed neither adds to it nor loses any" (
   kg_per_ha: [u8; 3],
   open_a_b: Bool,

@@ -188,6 +188,8 @@ fn Comparison.action_text(self, entry: Entry) -> Text {
     :mix(herd, into) => "mix {herd} into {into}"
     :open(gate) => "open {@name_of(gate.a)} {@name_of(gate.b)}"
     :close(gate) => "close {@name_of(gate.a)} {@name_of(gate.b)}"
+    :born(herd, _) => "born {herd}"
+    :bought(herd, _) | :bought_in(herd, _, _) => "bought {herd}"
     :sold(herd, _) => "sold {herd}"
     :died(herd, _) => "died {herd}"
   }

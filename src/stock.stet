@@ -6,6 +6,8 @@ import ./cattle { Class }
 pub spec fn net_change(action: Action, class: Class) -> Int {
   match action {
     :move(_, _) | :split(_, _, _) | :mix(_, _) | :open(_) | :close(_) => 0
+    :born(_, calves) => if class == :calves { calves } else { 0 }
+    :bought(_, heads) | :bought_in(_, _, heads) => heads.of(class)
     :sold(_, heads) | :died(_, heads) => -heads.of(class)
   }
 }

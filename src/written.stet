@@ -26,6 +26,7 @@ pub spec fn place_after(book: Book, actions: [Action], name: Text) -> Size? {
     :move(herd, to) if name == herd => to
     :split(herd, new_herd, _) if name == new_herd => place_after(book, earlier, herd)
     :mix(herd, _) if name == herd => none
+    :bought_in(new_herd, pasture, _) if name == new_herd => pasture
     :sold(herd, heads) | :died(herd, heads) if name == herd => {
       is_all = every class: Class { count_after(book, earlier, name, class) == heads.of(class) }
       if is_all { none } else { place_after(book, earlier, name) }
@@ -43,6 +44,9 @@ pub spec fn count_after(book: Book, actions: [Action], name: Text, class: Class)
     :split(_, new_herd, heads) if name == new_herd => heads.of(class)
     :mix(herd, _) if name == herd => 0
     :mix(herd, into) if name == into => before + count_after(book, earlier, herd, class)
+    :born(herd, calves) if name == herd and class == :calves => before + calves
+    :bought(herd, heads) if name == herd => before + heads.of(class)
+    :bought_in(new_herd, _, heads) if name == new_herd => heads.of(class)
     :sold(herd, heads) | :died(herd, heads) if name == herd => before - heads.of(class)
     else => before
   }
