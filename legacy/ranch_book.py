@@ -159,6 +159,12 @@ class RanchBook:
         if herd.heads.total() == 0:
             del self.herds[name]
 
+    def reclass(self, name, count, was, becomes):
+        herd = self.find_herd(name)
+        if herd.heads[was] < count:
+            raise CannotFollow(name)
+        herd.heads = herd.heads - Counter({was: count}) + Counter({becomes: count})
+
     def wanted_by_pasture(self):
         wanted_kg = Counter()
         for herd in self.herds.values():

@@ -1,6 +1,6 @@
 // The foreman's book for one season, and how it's read. README.md describes its lines.
 import time { Date }
-import ./cattle { Class, Heads }
+import ./cattle { Class, ClassChange, Heads, can_become }
 import ./gates { Gate }
 import ./herds { Herd }
 
@@ -31,6 +31,7 @@ pub type Action =
   | bought_in(new_herd: Text, pasture: Size, heads: Heads)
   | sold(herd: Text, heads: Heads)
   | died(herd: Text, heads: Heads)
+  | reclass(herd: Text, change: ClassChange)
 
 pub data Entry { line: Size, happened: Date, entered: Date, action: Action }
 
@@ -121,6 +122,13 @@ fn parse_season(words: [Str]) -> Season {
   Season { first, last }
 }
 
+fn parse_class(noun: Str) -> Class {
+  Class.all.first_where(class => noun == class.name or noun == class.singular)
+    else fail mistake("{noun} isn't one of {Class.all.map(class => class.name).join(", ")}")
+}
+
+fn parse_head_count(word: Str) -> Size { parse_number(word, "a head count", 1, max_head) }
+
 // Reads words such as `120 cows 1 bull`.
 fn parse_heads(words: [Str]) -> Heads {
   if words.is_empty() {
@@ -130,10 +138,9 @@ fn parse_heads(words: [Str]) -> Heads {
   var heads = Heads {}
   for pair in words.chunks(2) {
     [count, noun] = pair else fail mistake("expected a count and a class, but found only {pair[0]}")
-    class = Class.all.first_where(class => noun == class.name or noun == class.singular)
-      else fail mistake("{noun} isn't one of {Class.all.map(class => class.name).join(", ")}")
+    class = parse_class(noun)
     if heads.of(class) > 0 { fail mistake("{class.name} are counted twice") }
-    heads.of(class) = parse_number(count, "a head count", 1, max_head)
+    heads.of(class) = parse_head_count(count)
   }
 
   heads
@@ -143,6 +150,15 @@ fn parse_calves(words: [Str]) -> Size {
   heads = parse_heads(words)
   if heads != (Heads { calves: heads.calves }) { fail mistake("only calves can be born") }
   heads.calves
+}
+
+fn parse_class_change(words: [Str]) -> ClassChange {
+  [count, old_noun, "as", new_noun] =
+    words else fail mistake("expected one change of class, such as `50 calves as heifers`")
+  was = parse_class(old_noun)
+  becomes = parse_class(new_noun)
+  if not can_become(was, becomes) { fail mistake("{was.name} can't become {becomes.name}") }
+  ClassChange { count: parse_head_count(count), was, becomes }
 }
 
 fn parse_hectares(word: Str) -> Hectares? {
@@ -194,11 +210,12 @@ fn Book.parse_action(self, words: [Str]) -> Action {
     ["bought", herd, ..] => :bought(herd, parse_heads(words[2..]))
     ["sold", herd, ..] => :sold(herd, parse_heads(words[2..]))
     ["died", herd, ..] => :died(herd, parse_heads(words[2..]))
+    ["reclass", herd, ..] => :reclass(herd, parse_class_change(words[2..]))
     else => fail mistake(
       "expected `move HERD to PASTURE`, `split NEW from HERD COUNTS`, `mix HERD into HERD`, "
         + "`open PASTURE PASTURE`, `close PASTURE PASTURE`, `born HERD COUNT calves`, "
-        + "`bought HERD COUNTS`, `bought NEW in PASTURE COUNTS`, `sold HERD COUNTS` or "
-        + "`died HERD COUNTS`"
+        + "`bought HERD COUNTS`, `bought NEW in PASTURE COUNTS`, `sold HERD COUNTS`, "
+        + "`died HERD COUNTS` or `reclass HERD COUNT CLASS as CLASS`"
     )
   }
 }

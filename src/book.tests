@@ -63,9 +63,27 @@ test "each change of stock is read" {
 }
 
 test refusal {
-  "2026-09-09 born Cria 2 heifers"       => "only calves can be born"
-  "2026-09-09 born Cria 2 calves 1 bull" => "only calves can be born"
-  "2026-09-09 bought Lote in Alto 1 cow" => "no pasture named Alto is listed above this line"
+  "2026-09-09 reclass Cria 2 calves"                  => "expected one change of class, such as `50 calves as heifers`"
+  "2026-09-09 reclass Cria 2 calves 1 bull as steers" => "expected one change of class, such as `50 calves as heifers`"
+  "2026-09-09 reclass Cria 2 calves as oxen"          => "oxen isn't one of cows, bulls, steers, heifers, calves"
+  "2026-09-09 reclass Cria 0 calves as bulls"         => "a head count has to be a whole number from 1 to 10000000, but is 0"
+  "2026-09-09 reclass Cria 10000000 calves as bulls"  => "accepted"
+  "2026-09-09 reclass Cria 10000001 calves as bulls"  => "a head count has to be a whole number from 1 to 10000000, but is 10000001"
+  "2026-09-09 born Cria 2 heifers"                    => "only calves can be born"
+  "2026-09-09 born Cria 2 calves 1 bull"              => "only calves can be born"
+  "2026-09-09 bought Lote in Alto 1 cow"              => "no pasture named Alto is listed above this line"
+}
+
+test "just five changes of class are allowed, in the singular or the plural" {
+  allowed = ["calf heifer", "calf steer", "calf bull", "heifer cow", "bull steer"]
+  was = each(Class.all)
+  becomes = each(Class.all)
+  words = "reclass Cria 3 {each(was.name, was.singular)} as {each(becomes.name, becomes.singular)}"
+  if allowed.has("{was.singular} {becomes.singular}") {
+    expect action(words) == :reclass("Cria", ClassChange { count: 3, was, becomes })
+  } else {
+    expect refusal("2026-09-09 {words}") == "{was.name} can't become {becomes.name}"
+  }
 }
 
 test "every entry's counts are written and limited as a split's are" {
@@ -166,6 +184,7 @@ test "a number with its thousands marked is refused" (thousands: Thousands, digi
     "pasture Alto 1 ha 1 kg/ha rest 1 owed N",
     "herd Lote in Bajo N cows",
     "2026-09-09 split Lote from Cria N cows",
+    "2026-09-09 reclass Cria N heifers as cows",
   )
   marked = "{thousands}{each(".", ",")}{digits[0]}{digits[1]}{digits[2]}"
   expect refusal(line.replace("N", marked)).ends_with("but is {marked}")

@@ -9,6 +9,20 @@ pub table Class | singular: Str | daily_kg: Int {
   calves        | "calf"        | 4
 }
 
+pub table can_become(was: Class, becomes: Class) -> Bool {
+  :calves  | :heifers or :steers or :bulls => true
+  :heifers | :cows                         => true
+  :bulls   | :steers                       => true
+  _        | _                             => false
+}
+
+pub data ClassChange { count: Size, was: Class, becomes: Class } where can_become(was, becomes)
+
+// What the change adds to the head count in one class.
+pub spec fn ClassChange.net(self, class: Class) -> Int {
+  if class == @becomes { @count } else if class == @was { -@count } else { 0 }
+}
+
 pub data Heads {
   cows: Size = 0,
   bulls: Size = 0,

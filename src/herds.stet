@@ -1,5 +1,5 @@
 // Follows herds through moves, splits and mixing, and as cattle come and go.
-import ./cattle { Class, Heads }
+import ./cattle { Class, ClassChange, Heads }
 
 // `pasture` is a position in the book's list of pastures.
 pub data Herd { pasture: Size, heads: Heads }
@@ -135,6 +135,23 @@ pub spec fn is_removed(
     and every other: Text { other == name or after.get(other) == before.get(other) }
 }
 
+pub spec fn can_reclass(herds: Map<Text, Herd>, name: Text, change: ClassChange) -> Bool {
+  herds.has(name) and change.count <= count(herds, name, change.was)
+}
+
+pub spec fn is_reclassed(
+  before: Map<Text, Herd>,
+  after: Map<Text, Herd>,
+  name: Text,
+  change: ClassChange,
+) -> Bool {
+  place(after, name) == place(before, name)
+    and (every class: Class {
+      count(after, name, class) == count(before, name, class) + change.net(class)
+    })
+    and every other: Text { other == name or after.get(other) == before.get(other) }
+}
+
 fn Herds.named(self, name: Str) -> Herd { @by_name.get(name) else fail HerdError.unknown(name) }
 
 pub fn Herds.move(edit self, name: Str, to: Size) {
@@ -230,4 +247,17 @@ pub fn Herds.remove(edit self, name: Str, heads: Heads) {
   } else {
     @by_name[name] = Herd { ..herd, heads: left }
   }
+}
+
+pub fn Herds.reclass(edit self, name: Str, change: ClassChange) {
+  claim succeeds == can_reclass(old @by_name, name, change)
+  claim if succeeds { is_reclassed(old @by_name, @by_name, name, change) }
+  claim if fails { identical(self, old self) }
+
+  var herd = @named(name)
+  if herd.heads.of(change.was) < change.count { fail HerdError.too_few(name, herd.heads) }
+
+  herd.heads.of(change.was) -= change.count
+  herd.heads.of(change.becomes) += change.count
+  @by_name[name] = herd
 }

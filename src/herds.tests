@@ -74,3 +74,14 @@ test "calves are born only to a herd with a cow or a heifer" {
   herds.calve("Toros", 30)
   expect herds.named("Toros").heads.calves == 31
 }
+
+test "a herd can change the class of all its cattle, but of no more" {
+  var herds = two_herds()
+  herds.reclass("Toros", ClassChange { count: 1, was: :calves, becomes: :bulls })
+  five = ClassChange { count: 5, was: :bulls, becomes: :steers }
+  expect herds.reclass("Toros", ClassChange { ..five, count: 6 }) fails :too_few("Toros", _)
+  expect herds.reclass("Lote", five) fails :unknown("Lote")
+
+  herds.reclass("Toros", five)
+  expect herds.named("Toros") == Herd { pasture: 1, heads: Heads { steers: 5 } }
+}

@@ -231,6 +231,8 @@ test "a change of stock that can't have happened is refused, with its line" with
       "2026-10-04 sold Novillos 10 steers",
       "2026-10-05 bought Novillos 12 steers",
     ]) == refused(1, "book: line 6: there's no herd named Novillos on that day")
+    expect refusal_of([steers, "2026-10-04 reclass Novillos 4 steers as cows"])
+      == refused(1, "book: line 5: steers can't become cows")
     expect refusal_of([steers, "2026-10-04 bought Novillos in Cerro 1 steer"])
       == refused(1, "book: line 5: there's already a herd named Novillos on that day")
   })

@@ -39,8 +39,20 @@ table Kind | eats_kg: Int {
   calves   | 4
 }
 
+table Change | was: Kind | becomes: Kind {
+  to_heifers | :calves   | :heifers
+  to_steers  | :calves   | :steers
+  to_bulls   | :calves   | :bulls
+  to_cows    | :heifers  | :cows
+  castrated  | :bulls    | :steers
+}
+
 // A purchase has one kind of cattle or two. With a field, it starts a herd.
-type StockEvent = calve(Few) | buy(Field?, Kind, Few, Kind, Few) | lose(Loss, sixths: Few)
+type StockEvent =
+  | calve(Few)
+  | buy(Field?, Kind, Few, Kind, Few)
+  | lose(Loss, sixths: Few)
+  | reclass(Change, sixths: Few)
 
 // An event happens `wait` days after the one before it, and is entered `delay` days after that.
 data Step { wait: Few, delay: Few, event: Event }
@@ -148,6 +160,17 @@ fn Model.change_stock(edit self, herd: Name, change: StockEvent) -> Text? {
       }
 
       "{loss.name} {herd.name} {counts_text(gone)}"
+    }
+    :reclass(way, sixths) => {
+      animal = try members.first_where(it => it.class == way.was.name)
+      count = (@count(herd, way.was.name) * sixths).ceil_div(6)
+      if count == 0 { return none }
+      for _ in 0..count {
+        _ = @animals.remove(@animals.find(animal) else panic("counted"))
+      }
+
+      @animals += lot(count, way.becomes, herd, animal.field)
+      "reclass {herd.name} {count} {way.was.name} as {way.becomes.name}"
     }
   }
 }

@@ -44,6 +44,8 @@ def enter(ranch, action):
             ranch.start(new_herd, pasture, Counter(heads._asdict()))
         case Action.sold(herd, heads) | Action.died(herd, heads):
             ranch.remove(herd, Counter(heads._asdict()))
+        case Action.reclass(herd, change):
+            ranch.reclass(herd, change.count, change.was.name, change.becomes.name)
         case Action.open() | Action.close():
             pass  # The old book has no place for gates.
 

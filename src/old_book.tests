@@ -165,6 +165,8 @@ test "the old book skips the whole of a change of stock that doesn't fit its her
     "born Lote 1 calf",
     "bought Lote 1 cow",
     "bought Cria in B 1 cow",
+    "reclass Cria 1 heifer as cow",
+    "reclass Lote 1 heifer as cow",
   )
   expect old_replay(["2026-10-03 {entry}"]) == OldAccounts { ..old_replay([]), skipped_lines: [5] }
 }

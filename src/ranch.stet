@@ -4,8 +4,8 @@ import ./book { Action, Book, Pasture }
 import ./cattle { Class, Heads }
 import ./gates { Gates, is_walk, walk_stays_in_group }
 import ./herds {
-  Herds, can_split, has_cattle, has_mother, head_count, is_added, is_mixed, is_moved, is_removed,
-  is_split, place,
+  Herds, can_reclass, can_split, has_cattle, has_mother, head_count, is_added, is_mixed, is_moved,
+  is_reclassed, is_removed, is_split, place,
 }
 import ./stock { net_change }
 
@@ -92,6 +92,7 @@ pub spec fn can_happen(ranch: Ranch, action: Action) -> Bool {
     :bought(herd, _) => herds.has(herd)
     :bought_in(new_herd, _, _) => not herds.has(new_herd)
     :sold(herd, heads) | :died(herd, heads) => has_cattle(herds, herd, heads)
+    :reclass(herd, change) => can_reclass(herds, herd, change)
   }
 }
 
@@ -119,6 +120,7 @@ pub fn Ranch.apply(edit self, action: Action) {
       :bought(herd, heads) => is_added(before, @herds.by_name, herd, heads, place(before, herd))
       :bought_in(herd, pasture, heads) => is_added(before, @herds.by_name, herd, heads, pasture)
       :sold(herd, heads) | :died(herd, heads) => is_removed(before, @herds.by_name, herd, heads)
+      :reclass(herd, change) => is_reclassed(before, @herds.by_name, herd, change)
     }
   }
 
@@ -145,6 +147,7 @@ pub fn Ranch.apply(edit self, action: Action) {
     :bought(herd, heads) => @herds.add(herd, heads)
     :bought_in(new_herd, pasture, heads) => @herds.start(new_herd, pasture, heads)
     :sold(herd, heads) | :died(herd, heads) => @herds.remove(herd, heads)
+    :reclass(herd, change) => @herds.reclass(herd, change)
   }
 
   reached_now = within_reach(@herds, @gates)

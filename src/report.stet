@@ -192,6 +192,7 @@ fn Comparison.action_text(self, entry: Entry) -> Text {
     :bought(herd, _) | :bought_in(herd, _, _) => "bought {herd}"
     :sold(herd, _) => "sold {herd}"
     :died(herd, _) => "died {herd}"
+    :reclass(herd, _) => "reclass {herd}"
   }
 }
 

@@ -9,5 +9,6 @@ pub spec fn net_change(action: Action, class: Class) -> Int {
     :born(_, calves) => if class == :calves { calves } else { 0 }
     :bought(_, heads) | :bought_in(_, _, heads) => heads.of(class)
     :sold(_, heads) | :died(_, heads) => -heads.of(class)
+    :reclass(_, change) => change.net(class)
   }
 }

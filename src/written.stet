@@ -48,6 +48,7 @@ pub spec fn count_after(book: Book, actions: [Action], name: Text, class: Class)
     :bought(herd, heads) if name == herd => before + heads.of(class)
     :bought_in(new_herd, _, heads) if name == new_herd => heads.of(class)
     :sold(herd, heads) | :died(herd, heads) if name == herd => before - heads.of(class)
+    :reclass(herd, change) if name == herd => before + change.net(class)
     else => before
   }
 }
