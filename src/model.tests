@@ -5,7 +5,7 @@ import ./accounts { Account }
 import ./advice { Advice }
 import ./book { Book }
 import ./cattle { Class }
-import ./old_book { OldBook, Soil, Sward }
+import ./old_book { OldAccounts, OldBook, Soil, Sward }
 import ./rain
 import ./ranch { Ranch }
 import ./replay
@@ -60,7 +60,12 @@ type Steps = List<Step> where it.size <= 24
 
 // The model follows each animal by itself.
 data Animal { class: Text, eats_kg: Int, herd: Name, field: Field }
-data Model { animals: List<Animal>, gates: List<(Field, Field)> = [] }
+
+data Model {
+  animals: List<Animal>,
+  gates: List<(Field, Field)> = [],
+  ledger: List<(Text, Text)> = [],  // a column and a class, each time an animal comes or goes
+}
 
 fn Model.opening() -> Model {
   Model {
@@ -135,41 +140,49 @@ fn lot(count: Int, kind: Kind, herd: Name, field: Field) -> List<Animal> {
   List.filled(count, Animal { class: kind.name, eats_kg: kind.eats_kg, herd, field })
 }
 
+fn Model.arrive(edit self, column: Str, arrivals: [Animal]) {
+  for animal in arrivals {
+    @animals.push(animal)
+    @ledger.push((column, animal.class))
+  }
+}
+
+fn Model.leave(edit self, column: Str, gone: [Animal]) {
+  for animal in gone {
+    _ = @animals.remove(@animals.find(animal) else panic("it's on the ranch"))
+    @ledger.push((column, animal.class))
+  }
+}
+
 fn Model.change_stock(edit self, herd: Name, change: StockEvent) -> Text? {
   members = @animals.filter(animal => animal.herd == herd)
   match change {
     :calve(count) => {
       mother = try members.first_where(it => it.class == "cows" or it.class == "heifers")
       if count == 0 { return none }
-      @animals += lot(count, :calves, herd, mother.field)
+      @arrive("born", lot(count, :calves, herd, mother.field))
       "born {herd.name} {count} calves"
     }
     :buy(start_in, kind, count, other_kind, other_count) => {
       if (start_in is none) == members.is_empty() or count + other_count == 0 { return none }
       field = start_in else members[0].field
       arrivals = lot(count, kind, herd, field) + lot(other_count, other_kind, herd, field)
-      @animals += arrivals
+      @arrive("bought", arrivals)
       place = if start_in is none { "" } else { " in {field.name}" }
       "bought {herd.name}{place} {counts_text(arrivals)}"
     }
     :lose(loss, sixths) => {
       gone = members.last_items((members.size * sixths).ceil_div(6))
       if gone.is_empty() { return none }
-      for animal in gone {
-        _ = @animals.remove(@animals.find(animal) else panic("it's a member"))
-      }
-
+      @leave(loss.name, gone)
       "{loss.name} {herd.name} {counts_text(gone)}"
     }
     :reclass(way, sixths) => {
       animal = try members.first_where(it => it.class == way.was.name)
       count = (@count(herd, way.was.name) * sixths).ceil_div(6)
       if count == 0 { return none }
-      for _ in 0..count {
-        _ = @animals.remove(@animals.find(animal) else panic("counted"))
-      }
-
-      @animals += lot(count, way.becomes, herd, animal.field)
+      @leave("out", List.filled(count, animal))
+      @arrive("in", lot(count, way.becomes, herd, animal.field))
       "reclass {herd.name} {count} {way.was.name} as {way.becomes.name}"
     }
   }
@@ -413,6 +426,42 @@ test "cattle put in on a ready date find rested ground, or the report warns of t
     } else {
       expect ready.starts_with("in use")
     }
+  }
+}
+
+fn is_in_row(row: Str, class: Str) -> Bool { row == class or row == "total" }
+
+fn Model.stock_figures(self, row: Str, closing: OldAccounts) -> List<Int> {
+  var figures: List<Int> = [Model.opening().animals.count(animal => is_in_row(row, animal.class))]
+  for column in ["born", "bought", "sold", "died", "in", "out"] {
+    figures.push(@ledger.count(it => it.0 == column and is_in_row(row, it.1)))
+  }
+
+  figures.push(@animals.count(animal => is_in_row(row, animal.class)))
+  classes = Class.all.filter(class => is_in_row(row, class.name))
+  figures.push(closing.herds.values().sum(it => classes.sum(class => it.herd.heads.of(class))))
+  figures
+}
+
+test "the printed stock table matches the model" (steps: Steps, last_wait: Few) {
+  season = modeled(steps, last_wait)
+  ranch = replay.replay(season.book, season.days)
+  closing = OldBook.replay_season(season.book, season.days)
+  printed = "{Comparison(season.book, season.days, closing, ranch)}"
+
+  var expected = List<Text>()
+  for row in ["cows", "bulls", "steers", "heifers", "calves", "total"] {
+    figures = season.model.stock_figures(row, closing)
+    if figures.sum() > 0 {
+      expected.push("{row} {figures.map(head => "{head}").join(" ")}")
+    }
+  }
+
+  if printed.cut_text("Stock, in head\n").1 is some(rest) {
+    rows = rest.cut_text("\n\n").0.lines().map(line => line.words().list().join(" "))
+    expect not season.model.ledger.is_empty() and rows[1..] == expected
+  } else {
+    expect season.model.ledger.is_empty()
   }
 }
 

@@ -1,11 +1,9 @@
 // Replays a season with the new accounts, and the old book's growth.
 import ./book { Book, BookError }
-import ./cattle { Class }
-import ./herds { head_count }
 import ./old_book { Soil, Sward }
 import ./rain
 import ./ranch { Ranch }
-import ./stock { net_change }
+import ./stock { is_balanced }
 import ./written {
   actions_during, actions_on, is_in_reach_after, is_reached_during, is_replayed, stands_after,
 }
@@ -16,13 +14,7 @@ pub fn replay(book: Book, days: [rain.Day]) -> Ranch {
   proved require rain.is_every_day(days, book.season)
   proved require book.is_within_season()
   claim if succeeds { is_replayed(result, book, days) }
-  claim if succeeds {
-    every class: Class {
-      head_count(result.herds.by_name, class)
-        == head_count(book.herds, class)
-          + book.entries.sum(entry => net_change(entry.action, class))
-    }
-  }
+  claim if succeeds { is_balanced(book, result.herds.by_name) }
 
   // Each day is grazed once, with the herds and gates as all that has happened by then leaves them.
   claim if succeeds { Ranch.end_day.calls.size == days.size }

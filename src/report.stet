@@ -1,19 +1,20 @@
 // Sets the old book's accounts beside the new ones, as text.
 import time { Date }
-import unicode { format_table }
+import unicode { Align, format_table }
 import ./accounts { Account, per_ha }
 import ./advice { Advice, is_rested }
 import ./book { Book, Entry, Pasture, has_distinct_names }
-import ./cattle { Heads }
+import ./cattle { Class, Heads }
 import ./old_book { OldAccounts }
 import ./rain
 import ./ranch { Ranch }
+import ./stock { changes_stock, is_balanced }
 import ./written { is_free_ground, is_replayed }
 
 // Both books, at the end of the season's last day.
 pub type Comparison { book: Book, days: List<rain.Day>, old_book: OldAccounts, ranch: Ranch }
   claim rain.is_every_day(@days, @book.season) and is_replayed(@ranch, @book, @days)
-  claim has_distinct_names(@book.pastures)
+  claim has_distinct_names(@book.pastures) and is_balanced(@book, @ranch.herds.by_name)
 
 pub fn Comparison.new(
   take book: Book,
@@ -22,14 +23,16 @@ pub fn Comparison.new(
   take ranch: Ranch,
 ) -> Comparison {
   proved require rain.is_every_day(days, book.season) and is_replayed(ranch, book, days)
-  proved require has_distinct_names(book.pastures)
+  proved require has_distinct_names(book.pastures) and is_balanced(book, ranch.herds.by_name)
 
   Comparison { book, days, old_book, ranch }
 }
 
 Comparison is Shown {
   fn text(self) -> Text {
-    [@heading(), @grass(), @rest(), @next_moves(), @missed()].join("\n")
+    var sections: List<Text> = [@heading()]
+    if @book.entries.any(entry => changes_stock(entry.action)) { sections.push(@stock_table()) }
+    (sections + [@grass(), @rest(), @next_moves(), @missed()]).join("\n")
   }
 }
 
@@ -44,6 +47,39 @@ fn Comparison.heading(self) -> Text {
 
   "Season {@book.season.first} to {@book.season.last}, with {rain_mm} mm of rain\n"
     + if cattle.is_empty() { "No cattle\n" } else { "Cattle: {cattle}\n" }
+}
+
+fn stock_cells(name: Str, figures: [Size]) -> List<Text> {
+  ["{name}"] + figures.map(head => "{head}")
+}
+
+fn Comparison.stock_table(self) -> Text {
+  var rows: List<List<Text>> = [
+    [
+      "Class", "Opening", "Born", "Bought", "Sold", "Died", "Class in", "Class out", "Closing",
+      "Old book",
+    ],
+  ]
+  var totals: [Size; 9] = [0; 9]
+  for class in Class.all {
+    it = stock.tally(@book, @ranch.herds.by_name, @old_book, class)
+    figures = [
+      it.opening,
+      it.born,
+      it.bought,
+      it.sold,
+      it.died,
+      it.class_in,
+      it.class_out,
+      it.closing,
+      it.old_book,
+    ]
+    if figures.any(head => head > 0) { rows.push(stock_cells(class.name, figures)) }
+    for column, head in figures { totals[column] += head }
+  }
+
+  rows.push(stock_cells("total", totals))
+  "Stock, in head\n" + format_table(rows, [Align.left] + totals.map(_ => Align.right))
 }
 
 fn Comparison.grass(self) -> Text {
