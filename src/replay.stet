@@ -1,11 +1,13 @@
 // Replays a season with the new accounts, and the old book's growth.
 import ./book { Book, BookError }
+import ./cattle { Class }
 import ./old_book { Soil, Sward }
 import ./rain
 import ./ranch { Ranch }
-import ./stock { is_balanced }
+import ./stock { is_balanced, net_change }
 import ./written {
-  actions_during, actions_on, is_in_reach_after, is_reached_during, is_replayed, stands_after,
+  actions_during, actions_on, adds_up_after, is_in_reach_after, is_reached_during, is_replayed,
+  stands_after,
 }
 
 // `days` is every day of the season, in order. Each entry counts on the day that it happened, and
@@ -32,6 +34,7 @@ pub fn replay(book: Book, days: [rain.Day]) -> Ranch {
   for today, day in days {
     invariant Ranch.end_day.calls.size == today
     invariant is_replayed(ranch, book, days[..today])
+    invariant adds_up_after(book, actions_during(book, days[..today]), ranch.herds.by_name)
     invariant every at, is_reached in ranch.reached_today {
       is_reached == is_in_reach_after(book, actions_during(book, days[..today]), at)
     }
@@ -44,6 +47,7 @@ pub fn replay(book: Book, days: [rain.Day]) -> Ranch {
     for done, entry in entries {
       invariant ranch.pastures == book.pastures and ranch.accounts == accounts
       invariant stands_after(ranch, book, earlier + later[..done])
+      invariant adds_up_after(book, earlier + later[..done], ranch.herds.by_name)
       invariant every at, is_reached in ranch.reached_today {
         is_reached == is_reached_during(book, earlier, later[..done], at)
       }
@@ -58,6 +62,13 @@ pub fn replay(book: Book, days: [rain.Day]) -> Ranch {
     proof written.reach_is_as_written(ranch, book, earlier + later)
 
     ranch.end_day(soil.grow(day, swards(ranch)))
+  }
+
+  prove every class: Class {
+    actions_during(book, days).sum(action => net_change(action, class))
+      == book.entries.sum(entry => net_change(entry.action, class))
+  } by {
+    written.days_add_up_to_lines(book, days, class)
   }
 
   ranch

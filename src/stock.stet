@@ -61,7 +61,10 @@ pub fn tally(book: Book, closing: Map<Text, Herd>, old_book: OldAccounts, class:
     old_book: old_book.herds.values().sum(kept => kept.herd.heads.of(class)),
   }
 
-  for entry in book.entries {
+  for done, entry in book.entries {
+    invariant stock.balance()
+      == stock.opening + book.entries[..done].sum(it => net_change(it.action, class))
+
     match entry.action {
       :move(_, _) | :split(_, _, _) | :mix(_, _) | :open(_) | :close(_) => {}
       :born(_, calves) => if class == :calves { stock.born += calves }

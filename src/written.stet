@@ -1,12 +1,13 @@
 // What the foreman's book says, for claims to hold the replay to. Nothing here is ever run, and
 // nothing here reads the day on which an entry was written down.
 import time { Date }
-import ./book { Action, Book, Entry }
+import ./book { Action, Book, Entry, Season }
 import ./cattle { Class }
 import ./gates { Gate, are_joined }
 import ./herds
 import ./rain
 import ./ranch { Ranch, can_reach }
+import ./stock { net_change }
 
 // What happened on one day, in the order of the lines.
 pub spec fn actions_on(book: Book, date: Date) -> [Action] {
@@ -60,6 +61,14 @@ pub spec fn open_after(actions: [Action]) -> [Gate] {
     :open(gate) => before + [gate]
     :close(gate) => before.filter(other => not other.is_same_as(gate))
     else => before
+  }
+}
+
+// These herds have all the cattle that the actions leave on the ranch, and no more.
+pub spec fn adds_up_after(book: Book, actions: [Action], closing: Map<Text, herds.Herd>) -> Bool {
+  every class: Class {
+    herds.head_count(closing, class)
+      == herds.head_count(book.herds, class) + actions.sum(action => net_change(action, class))
   }
 }
 
@@ -158,4 +167,49 @@ pub proof fn every_entry_has_one_day(book: Book, days: [rain.Day], entry: Entry)
   spec own = time.days_between(book.season.first, entry.happened)
   claim 0 <= own < days.size
   claim every at, day in days { (day.date == entry.happened) == (at == own) }
+}
+
+// What the entries of the season's first `days` days add to a class.
+spec fn net_within(season: Season, entries: [Entry], days: Int, class: Class) -> Int {
+  entries.sum(entry => {
+    if time.days_between(season.first, entry.happened) < days {
+      net_change(entry.action, class)
+    } else {
+      0
+    }
+  })
+}
+
+proof fn one_more_day(season: Season, entries: [Entry], date: Date, class: Class) {
+  spec at = time.days_between(season.first, date)
+  claim net_within(season, entries, at + 1, class)
+    == net_within(season, entries, at, class)
+      + entries
+        .filter(entry => entry.happened == date)
+        .map(entry => entry.action)
+        .sum(action => net_change(action, class))
+
+  if entries.size > 0 {
+    one_more_day(season, entries[..entries.size - 1], date, class)
+  }
+}
+
+proof fn first_days_add_up(book: Book, days: [rain.Day], count: Int, class: Class) {
+  require rain.is_every_day(days, book.season), book.is_within_season(), 0 <= count <= days.size
+  claim actions_during(book, days[..count]).sum(action => net_change(action, class))
+    == net_within(book.season, book.entries, count, class)
+
+  if count > 0 {
+    first_days_add_up(book, days, count - 1, class)
+    one_more_day(book.season, book.entries, days[count - 1].date, class)
+  }
+}
+
+// Adding up the entries day by day gives the same as adding them up line by line.
+pub proof fn days_add_up_to_lines(book: Book, days: [rain.Day], class: Class) {
+  require rain.is_every_day(days, book.season), book.is_within_season()
+  claim actions_during(book, days).sum(action => net_change(action, class))
+    == book.entries.sum(entry => net_change(entry.action, class))
+
+  first_days_add_up(book, days, days.size, class)
 }
