@@ -1,8 +1,8 @@
 // The foreman's book for one season, and how it's read. README.md describes its lines.
 import time { Date }
-import ./cattle { Class, ClassChange, Heads, can_become }
+import ./cattle { Class, ClassChange, Heads, Lot, can_become }
 import ./gates { Gate }
-import ./herds { Herd }
+import ./herds { Herd, none_is_empty }
 
 // These ranges are far beyond any ranch. They catch slips of the pen, and keep the sums in range.
 pub type Tenths = Decimal(1)
@@ -22,15 +22,15 @@ pub data Pasture {
 // Herds go by name, since they come and go. Pastures go by their position in the book.
 pub type Action =
   | move(herd: Text, to: Size)
-  | split(herd: Text, new_herd: Text, heads: Heads)
+  | split(herd: Text, new_herd: Text, heads: Lot)
   | mix(herd: Text, into: Text)
   | open(Gate)
   | close(Gate)
   | born(herd: Text, calves: Size)
-  | bought(herd: Text, heads: Heads)
-  | bought_in(new_herd: Text, pasture: Size, heads: Heads)
-  | sold(herd: Text, heads: Heads)
-  | died(herd: Text, heads: Heads)
+  | bought(herd: Text, heads: Lot)
+  | bought_in(new_herd: Text, pasture: Size, heads: Lot)
+  | sold(herd: Text, heads: Lot)
+  | died(herd: Text, heads: Lot)
   | reclass(herd: Text, change: ClassChange)
 
 pub data Entry { line: Size, happened: Date, entered: Date, action: Action }
@@ -74,7 +74,9 @@ fn is_other_line_break(char: Char) -> Bool {
 
 pub fn parse(text: Str) -> Book {
   claim if succeeds {
-    result.is_within_season() and has_distinct_names(result.pastures)
+    result.is_within_season()
+      and has_distinct_names(result.pastures)
+      and none_is_empty(result.herds)
   }
 
   var so_far: Book? = none
@@ -130,7 +132,7 @@ fn parse_class(noun: Str) -> Class {
 fn parse_head_count(word: Str) -> Size { parse_number(word, "a head count", 1, max_head) }
 
 // Reads words such as `120 cows 1 bull`.
-fn parse_heads(words: [Str]) -> Heads {
+fn parse_heads(words: [Str]) -> Lot {
   if words.is_empty() {
     fail mistake("expected a head count, such as `120 cows 90 calves`")
   }
@@ -239,6 +241,7 @@ fn Book.parse_entry(self, line: Size, happened: Date, words: [Str]) -> Entry {
 fn Book.add_line(edit self, line: Size, words: [Str]) {
   claim if (old self).is_within_season() { @is_within_season() }
   claim if has_distinct_names(old @pastures) { has_distinct_names(@pastures) }
+  claim if none_is_empty(old @herds) { none_is_empty(@herds) }
 
   match words {
     ["season", ..] => fail mistake("a book has only one season")

@@ -43,6 +43,9 @@ pub fn Heads.of(self, class: Class) -> edit Size {
 
 pub fn Heads.is_empty(self) -> Bool { self == Heads {} }
 
+// At least one animal.
+pub type Lot = Heads where not it.is_empty()
+
 // What these cattle eat in a day, by the figures in README.md.
 pub spec fn Heads.eats_kg(self) -> Int {
   10 * @cows + 12 * @bulls + 9 * @steers + 7 * @heifers + 4 * @calves

@@ -1,10 +1,17 @@
 // Follows herds through moves, splits and mixing, and as cattle come and go.
-import ./cattle { Class, ClassChange, Heads }
+import ./cattle { Class, ClassChange, Heads, Lot }
 
 // `pasture` is a position in the book's list of pastures.
 pub data Herd { pasture: Size, heads: Heads }
 
 pub type Herds { pub readonly by_name: Map<Text, Herd> }
+  claim none_is_empty(@by_name)
+
+pub spec fn none_is_empty(herds: Map<Text, Herd>) -> Bool {
+  every _, herd in herds {
+    any class: Class { herd.heads.of(class) > 0 }
+  }
+}
 
 pub type HerdError =
   | unknown(Text)
@@ -27,7 +34,11 @@ HerdError is Shown {
   }
 }
 
-pub fn Herds.new(take by_name: Map<Text, Herd>) -> Herds { Herds { by_name } }
+pub fn Herds.new(take by_name: Map<Text, Herd>) -> Herds {
+  proved require none_is_empty(by_name)
+
+  Herds { by_name }
+}
 
 pub spec fn head_count(herds: Map<Text, Herd>, class: Class) -> Int {
   herds.values().sum(herd => herd.heads.of(class))
@@ -167,7 +178,7 @@ pub fn Herds.move(edit self, name: Str, to: Size) {
 }
 
 // Draws `heads` out of a herd to make a new one, in the same pasture.
-pub fn Herds.split(edit self, name: Str, new_name: Str, heads: Heads) {
+pub fn Herds.split(edit self, name: Str, new_name: Str, heads: Lot) {
   claim same_cattle(@by_name, old @by_name)
   claim succeeds == can_split(old @by_name, name, new_name, heads)
   claim if succeeds { is_split(old @by_name, @by_name, name, new_name, heads) }
@@ -200,7 +211,7 @@ pub fn Herds.mix(edit self, name: Str, into: Str) {
   _ = @by_name.swap_remove(name)
 }
 
-pub fn Herds.start(edit self, name: Str, pasture: Size, heads: Heads) {
+pub fn Herds.start(edit self, name: Str, pasture: Size, heads: Lot) {
   claim succeeds == not (old @by_name).has(name)
   claim if succeeds { is_added(old @by_name, @by_name, name, heads, pasture) }
   claim if fails { identical(self, old self) }

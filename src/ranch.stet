@@ -5,7 +5,7 @@ import ./cattle { Class, Heads }
 import ./gates { Gates, is_walk, walk_stays_in_group }
 import ./herds {
   Herds, can_reclass, can_split, has_cattle, has_mother, head_count, is_added, is_mixed, is_moved,
-  is_reclassed, is_removed, is_split, place,
+  is_reclassed, is_removed, is_split, none_is_empty, place,
 }
 import ./stock { net_change }
 
@@ -61,6 +61,7 @@ fn within_reach(herds: Herds, gates: Gates) -> List<Bool> {
 }
 
 pub fn Ranch.opening(book: Book) -> Ranch {
+  proved require none_is_empty(book.herds)
   claim identical(result.herds.by_name, book.herds) and result.gates.open_now.is_empty()
   claim result.pastures == book.pastures
   claim every at, pasture in book.pastures {

@@ -1,6 +1,7 @@
 // Replays a season with the new accounts, and the old book's growth.
 import ./book { Book, BookError }
 import ./cattle { Class }
+import ./herds { none_is_empty }
 import ./old_book { Soil, Sward }
 import ./rain
 import ./ranch { Ranch }
@@ -14,7 +15,7 @@ import ./written {
 // those of one day count in the order of their lines.
 pub fn replay(book: Book, days: [rain.Day]) -> Ranch {
   proved require rain.is_every_day(days, book.season)
-  proved require book.is_within_season()
+  proved require book.is_within_season() and none_is_empty(book.herds)
   claim if succeeds { is_replayed(result, book, days) }
   claim if succeeds { is_balanced(book, result.herds.by_name) }
 
