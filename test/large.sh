@@ -39,6 +39,20 @@ with open("extreme", "w") as book:
     for at in range(100):
         print(f"herd h{at} in tiny 10000000 cows 10000000 bulls", file=book)
     print(f"{first} open vast tiny", file=book)
+
+# Ten years in which every kind of stock entry is made each day, with the largest counts.
+with open("trading", "w") as book:
+    print(f"season {first} to {dates[-1]}", file=book)
+    print("pasture vast 1000000 ha 50000 kg/ha rest 1000", file=book)
+    print("pasture tiny 0.1 ha 0 kg/ha rest 1000", file=book)
+    print("herd home in tiny 1 cow", file=book)
+    for date in dates:
+        print(f"{date} born home 10000000 calves", file=book)
+        print(f"{date} reclass home 10000000 calves as bulls", file=book)
+        print(f"{date} bought draft in vast 10000000 steers", file=book)
+        print(f"{date} bought draft 10000000 steers", file=book)
+        print(f"{date} sold draft 10000000 steers", file=book)
+        print(f"{date} died draft 10000000 steers", file=book)
 PYTHON
 
 "$PROGRAM" large rain > out
@@ -47,3 +61,9 @@ grep -qx 'Cattle: 20,000 cows, 10,000 calves' out
 "$PROGRAM" extreme rain > out
 grep -qx 'Cattle: 1,000,000,000 cows, 1,000,000,000 bulls' out
 grep -Eq '^ +new +hard +0 +2000 +in use, through a gate$' out
+
+"$PROGRAM" trading rain | tr -s ' ' > out
+grep -qx 'Cattle: 1 cow, 36,530,000,000 bulls' out
+grep -qx 'steers 0 0 73060000000 36530000000 36530000000 0 0 0 0' out
+grep -qx 'calves 0 36530000000 0 0 0 0 36530000000 0 0' out
+grep -q '^total 1 .* 36530000001 36530000001$' out
