@@ -44,8 +44,29 @@ The book has dates but no hours. When cattle only pass through a pasture, as whe
 and closed on one day, that costs it the day's rest, but isn't grazing. So a gate that's used every
 day has to be entered as open for all of that time.
 
-A `herd` line counts from the season's first day, wherever it's written. The book has no entry for
-births, purchases, sales or deaths.
+A `herd` line counts from the season's first day, wherever it's written. Cattle that arrive, leave or
+change class after that have entries of their own:
+
+    2026-10-05 born Cria 30 calves
+    2026-10-12 bought Cria 2 bulls 10 heifers
+    2026-10-12 bought Invernada in Bajo 60 steers
+    2026-10-20 sold Invernada 59 steers entered 2026-11-02
+    2026-10-21 died Cria 1 cow 2 calves
+    2026-11-01 reclass Destete 50 calves as heifers
+
+The herd has to exist at that moment, except with `in`.
+- `born` takes only calves, and the herd has to have a cow or a heifer.
+- `bought` adds to the herd. With `in`, it starts a new herd in that pasture, even one that's owed
+  rest, and the name has to be free.
+- `sold` and `died` take cattle that the herd has. With its last animal the herd ends, and its name
+  is free again.
+- `reclass` changes cattle of one class that the herd has. Calves become heifers, steers or bulls,
+  heifers become cows, and bulls become steers. No other change is allowed.
+
+Cattle eat on the day they arrive, and not on the day they go. When a herd ends, the ground that it
+could reach still loses that day's rest. Cattle that are bought and sold on one day only pass
+through. The old book counts each of these entries from the day it was entered, and skips the whole
+of one that doesn't fit its own herds.
 
 The rain is a CSV file with the columns `date` and `mm`. Each line is a reading, even one of 0 mm,
 and they can be in any order. The file is refused if:
@@ -71,15 +92,35 @@ file that stops 30 days early still gives a report, without that month's rain.
 
 NOTES.md has the finer rules.
 
+## The stock table
+The report's `Cattle:` line is the closing count. If the book has any birth, purchase, sale, death or
+change of class, this table comes before the grass:
+
+    Stock, in head
+    Class    Opening  Born  Bought  Sold  Died  Class in  Class out  Closing  Old book
+    cows          40     0       0     6     1        10          0       43        43
+    heifers       10     0       0     0     0         0         10        0         0
+    total         50     0       0     6     1        10         10       43        43
+
+It has a row for each class with any figure above 0. Opening is what the `herd` lines give. Closing
+is what the new book's herds hold at the end, and Old book is what the old one's hold. The other
+columns add up the entries, however late they were written.
+
 ## What's proved, and what's tested
 The proofs start from the book as it was read, and are about runs that finish. src/written.stet says
 what its entries mean, and src/advice_rules.stet has the rules for a move.
 
 Proved, of the new book:
-- **Head counts.** A replay ends with the head count that it began with, in every class, whatever
-  was split or mixed.
+- **Head counts.** In every class, a replay ends with its opening count, plus born, bought and class
+  in, less sold, died and class out. Splitting and mixing change no count.
+- **The stock table.** Each class's figures balance in that way, and its Opening and Closing are what
+  the herds hold. That each entry is in the right column is only tested, and so are the Old book
+  column, the totals and the printing.
 - **Entries.** Each one leaves the herds and gates as it says, and every other herd and gate as it
-  was. It's refused just when it can't have happened.
+  was. It's refused just when it can't have happened. That only calves are born, and which changes
+  of class are allowed, are a part of reading the book, and so are only tested.
+- **Herds.** None is ever empty. One that loses its last animal ends there, so it neither eats nor
+  keeps a pasture from resting after that day.
 - **Late entries.** Each day of the season is grazed once, with the herds and gates as everything
   that had happened by then leaves them, whenever it was written down.
 - **Gates.** Pastures count as joined just when there's a way between them through open gates.
@@ -113,7 +154,8 @@ Only tested:
 - All of the Python. Its growth and its soil's loss of water are pinned for each month.
 
 Generated seasons are compared with a slow model that follows each animal, for their accounts, their
-moves and the moves that are printed, and with the old book where the two should agree.
+moves, and the moves and stock that are printed, and with the old book where the two should agree.
 
-Checked at run time: that a pasture's name has no space in it, and that Python's answers fit their
-types and have a growth for each pasture. They aren't checked for sense.
+Checked at run time: that a pasture's name has no space in it, that a line's counts come to at least
+one animal, and that Python's answers fit their types and have a growth for each pasture. They
+aren't checked for sense.
