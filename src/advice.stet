@@ -154,6 +154,10 @@ pub fn recommend(ranch: Ranch) -> Map<Text, Advice> {
 
     invariant every name: Text { is_best(ranch, advice, name) }
 
+    // Without these two, the search for the next step is near its limit.
+    prove every done in herds[..=turn] { eats_kg(ranch, done.key) == done.value.heads.eats_kg() }
+    prove every done in herds[..turn] { done.key != herd.key }
+
     prove every done in herds[..turn] { chooses_before(ranch, done.key, herd.key) }
     prove every name: Text {
       if advice.has(name) { chooses_before(ranch, name, herd.key) }

@@ -8,9 +8,7 @@ pub type Herds { pub readonly by_name: Map<Text, Herd> }
   claim none_is_empty(@by_name)
 
 pub spec fn none_is_empty(herds: Map<Text, Herd>) -> Bool {
-  every _, herd in herds {
-    any class: Class { herd.heads.of(class) > 0 }
-  }
+  every _, herd in herds { herd.heads != (Heads {}) }
 }
 
 pub type HerdError =
