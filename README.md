@@ -23,7 +23,8 @@ into the pasture behind it:
 
 It exits with 1 for a mistake in a file, 2 for a wrong command line or a file that can't be read, 3
 if the output was lost, and 4 if the Python raises an error. It also exits with 2 if the `.foreign`
-folder is missing, and with 101 if Python's process dies.
+folder is missing, and with 101 if Python's process dies, or if a pasture's grazing passes 2^56 kg,
+which takes trillions of cattle for years.
 
 ## The two files
 The book begins with its season, and the report is as of the end of the last day. Names are one
