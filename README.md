@@ -45,8 +45,8 @@ The book has dates but no hours. When cattle only pass through a pasture, as whe
 and closed on one day, that costs it the day's rest, but isn't grazing. So a gate that's used every
 day has to be entered as open for all of that time.
 
-A `herd` line counts from the season's first day, wherever it's written. Cattle that arrive, leave or
-change class after that have entries of their own:
+A `herd` line counts from the season's first day, wherever it's written. Cattle that arrive, leave
+or change class after that have entries of their own:
 
     2026-10-05 born Cria 30 calves
     2026-10-12 bought Cria 2 bulls 10 heifers
@@ -94,8 +94,8 @@ file that stops 30 days early still gives a report, without that month's rain.
 NOTES.md has the finer rules.
 
 ## The stock table
-The report's `Cattle:` line is the closing count. If the book has any birth, purchase, sale, death or
-change of class, this table comes before the grass:
+The report's `Cattle:` line is the closing count. If the book has any birth, purchase, sale, death
+or change of class, this table comes before the grass:
 
     Stock, in head
     Class    Opening  Born  Bought  Sold  Died  Class in  Class out  Closing  Old book
@@ -114,9 +114,9 @@ what its entries mean, and src/advice_rules.stet has the rules for a move.
 Proved, of the new book:
 - **Head counts.** In every class, a replay ends with its opening count, plus born, bought and class
   in, less sold, died and class out. Splitting and mixing change no count.
-- **The stock table.** Each class's figures balance in that way, and its Opening and Closing are what
-  the herds hold. That each entry is in the right column is only tested, and so are the Old book
-  column, the totals and the printing.
+- **The stock table.** Each class's figures balance in that way, and its Opening and Closing are
+  what the herds hold. That each entry is in the right column is only tested, and so are the Old
+  book column, the totals and the printing.
 - **Entries.** Each one leaves the herds and gates as it says, and every other herd and gate as it
   was. It's refused just when it can't have happened. That only calves are born, and which changes
   of class are allowed, are a part of reading the book, and so are only tested.
