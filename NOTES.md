@@ -1,13 +1,16 @@
 # Notes
 
 ## Open questions
-None.
+- Should a preferred pasture be passed over while it's owed rest, or is open to one that is? The
+  ticket for `prefer` gives only two reasons to pass one over, too little feed and an earlier herd.
+  But SPEC.md forbids such a move (rule 3 below), so for now it's passed over for the next on the
+  line, and the report doesn't say why.
 
 ## Rules that must always hold
 1. Splitting or mixing herds never changes the head count in any class of cattle.
 2. A pasture isn't resting while cattle can reach it, through however many open gates.
 3. No move is recommended into a pasture that's still owed rest, or into one from which the herd
-   could walk into such a pasture.
+   could walk into such a pasture, even if the herd prefers it.
 4. An entry counts from the day it happened, however late it was written down.
 5. Opening a gate spreads what the cattle eat, and never adds to it or loses any.
 6. Grass grows by the old book's rule. With no open gates and no late entries, the two books agree.
@@ -18,6 +21,8 @@ None.
    class out, is the closing count.
 10. No herd is ever empty, and cattle that have gone neither eat nor keep a pasture from resting
     after that day.
+11. A preference changes nothing but the "Next move" column, and never moves a herd that would have
+    stayed. A book with no `prefer` line is reported as if there were no such thing.
 
 ## Other rules
 - A day goes: its entries, in the order of their lines; then growth; then grazing, where the cattle
@@ -39,7 +44,11 @@ None.
   names its line. The old book skips one that doesn't fit its own herds, and never sees one that's
   entered after the season. The report lists both.
 - The herd that eats the most chooses its move first, then by name. Two herds are never sent to the
-  same or joined pastures. Between equal feed, the longer rested wins, and then the first listed.
+  same or joined pastures. Where no preference decides and the feed is equal, the longer rested
+  wins, and then the first listed.
+- A herd is sent to the preferred pasture itself, even if one that's joined to it has rested longer.
+- The old book follows preferences by its own herds, feed and rest, and knows nothing of gates there
+  either. So it can name a preferred pasture that the new book passes over.
 - The old book's move is shown for comparison only. One that the new accounts forbid has a "NO".
 - A ready date is the pasture's own. If it's open to one that will still be owed rest on that date,
   the report adds "but open to" and that one's name.
@@ -51,6 +60,9 @@ None.
 - A line that can't be read in either file, or a date that's listed twice, is reported before a gap
   in the rain. So is a birth of anything but calves, or a change of class that's never allowed. Any
   other entry that can't have happened comes after, since only a replay finds it.
+- A `prefer` line for a herd that nothing starts is reported after any other line of the book that
+  can't be read, and before any mistake in the rain. Of several, the first is named. A purchase
+  starts a herd only with `in`, and it or a split counts even if it's entered after the season.
 - A season's length has no limit of its own.
 - Numbers are refused beyond 1,000,000 ha, 50,000 kg/ha, 1,000 days of rest, 10,000,000 head of a
   class on a line, or 2,000 mm in a day. Areas and rain take one decimal, written with a point.
