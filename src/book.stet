@@ -37,11 +37,15 @@ pub data Entry { line: Size, happened: Date, entered: Date, action: Action }
 
 pub data Season { first: Date, last: Date } where first <= last
 
+// Where a herd goes if it can, first choice first.
+pub data Preference { line: Size, pastures: List<Size> }
+
 pub data Book {
   season: Season,
   pastures: List<Pasture> = [],
-  herds: Map<Text, Herd> = Map(),  // as they are when the season opens
-  entries: List<Entry> = [],       // in the order of their lines
+  herds: Map<Text, Herd> = Map(),              // as they are when the season opens
+  entries: List<Entry> = [],                   // in the order of their lines
+  preferences: Map<Text, Preference> = Map(),  // by the herd's name
 }
 
 pub spec fn Book.is_within_season(self) -> Bool {
@@ -103,7 +107,28 @@ pub fn parse(text: Str) -> Book {
     }
   }
 
-  so_far else fail BookError { line: 1, message: season_form }
+  whole = so_far else fail BookError { line: 1, message: season_form }
+  whole.check_preferred_herds()
+  whole
+}
+
+// A `prefer` line may come before its herd, so this needs the whole book.
+fn Book.check_preferred_herds(self) {
+  var started = Set.of(@herds.keys())
+  for entry in @entries {
+    if entry.action is :split(_, new_herd, _) | :bought_in(new_herd, _, _) {
+      _ = started.add(new_herd)
+    }
+  }
+
+  for name, preference in @preferences {
+    if not started.has(name) {
+      fail BookError {
+        line: preference.line,
+        message: "nothing in the book starts a herd named {name}",
+      }
+    }
+  }
 }
 
 fn parse_date(word: Str) -> Date {
@@ -199,6 +224,17 @@ fn Book.parse_gate(self, a: Str, b: Str) -> Gate {
   Gate { a: @find_pasture(a), b: @find_pasture(b) }
 }
 
+fn Book.parse_preference(self, line: Size, names: [Str]) -> Preference {
+  var pastures = List<Size>()
+  for name in names {
+    pasture = @find_pasture(name)
+    if pastures.has(pasture) { fail mistake("{name} is preferred twice") }
+    pastures.push(pasture)
+  }
+
+  Preference { line, pastures }
+}
+
 fn Book.parse_action(self, words: [Str]) -> Action {
   match words {
     ["move", herd, "to", pasture] => :move(herd, @find_pasture(pasture))
@@ -258,9 +294,14 @@ fn Book.add_line(edit self, line: Size, words: [Str]) {
       @herds[name] = Herd { pasture: @find_pasture(pasture), heads: parse_heads(words[4..]) }
     }
     ["herd", ..] => fail mistake("expected `herd NAME in PASTURE COUNTS`")
+    ["prefer", herd, _, ..] => {
+      if @preferences.has(herd) { fail mistake("{herd} already has a `prefer` line") }
+      @preferences[herd] = @parse_preference(line, words[2..])
+    }
+    ["prefer", ..] => fail mistake("expected `prefer HERD PASTURE`, and perhaps more pastures")
     else => {
       happened = Date.parse(words[0]) else fail mistake(
-        "expected `pasture`, `herd` or a date such as 2026-09-01, but found {words[0]}"
+        "expected `pasture`, `herd`, `prefer` or a date such as 2026-09-01, but found {words[0]}"
       )
       @entries.push(@parse_entry(line, happened, words[1..]))
     }

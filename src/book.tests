@@ -103,6 +103,54 @@ test "every entry's counts are written and limited as a split's are" {
     == refusal("2026-09-09 split Lote from Cria {counts}")
 }
 
+test "a preference is read in its own order, and is no entry" {
+  book = parse("{opening}\nprefer Cria Cañada Bajo  # near the house")
+  expect book.preferences.get("Cria") == Preference { line: 5, pastures: [1, 0] }
+  expect Book { ..book, preferences: Map() } == parse(opening)
+}
+
+test refusal {
+  "prefer"                              => "expected `prefer HERD PASTURE`, and perhaps more pastures"
+  "prefer Cria"                         => "expected `prefer HERD PASTURE`, and perhaps more pastures"
+  "prefer Cria # Bajo"                  => "expected `prefer HERD PASTURE`, and perhaps more pastures"
+  "prefer Cria Bajo Cañada Bajo"        => "Bajo is preferred twice"
+  "prefer Cria Bajo Alto"               => "no pasture named Alto is listed above this line"
+  "prefer Cria Bajo entered 2026-09-09" => "no pasture named entered is listed above this line"
+  "prefer cria Bajo"                    => "nothing in the book starts a herd named cria"
+}
+
+expect refusal("2026-09-09 prefer Cria Bajo").starts_with("expected `move HERD to PASTURE`")
+
+expect refusal("prefer Cria Alto\npasture Alto 1 ha 1 kg/ha rest 1")
+  == "no pasture named Alto is listed above this line"
+
+test "a preference may come before or after whatever starts its herd" {
+  start = each(
+    "herd Lote in Bajo 1 cow",
+    "2026-09-09 split Lote from Cria 1 cow",
+    "2026-09-09 bought Lote in Bajo 1 cow entered 2026-12-01",
+  )
+  expect refusal(each("prefer Lote Bajo\n{start}", "{start}\nprefer Lote Bajo")) == "accepted"
+}
+
+test "an entry that only mentions a herd doesn't start it" {
+  entry = each(
+    "bought Lote 1 cow",
+    "split Punta from Lote 1 cow",
+    "mix Cria into Lote",
+    "born Lote 1 calf",
+    "move Lote to Bajo",
+  )
+  expect refusal("prefer Lote Bajo\n2026-09-09 {entry}")
+    == "nothing in the book starts a herd named Lote"
+}
+
+test "of several preferences for unknown herds the first is named, but after a bad line" {
+  unknown = "prefer Zaina Bajo\nprefer Baya Bajo"
+  expect refusal(unknown) == "nothing in the book starts a herd named Zaina"
+  expect parse("{opening}\n{unknown}\nherd Zaina in Bajo") fails BookError { line: 7, .. }
+}
+
 test "a book has to begin with its season" {
   expect parse(each("", "# nothing", "pasture Bajo 80 ha 1400 kg/ha rest 30")) fails BookError {
     line: 1,
@@ -137,7 +185,7 @@ test refusal {
   "herd Lote in Bajo 9 sheep"                       => "sheep isn't one of cows, bulls, steers, heifers, calves"
   "herd Lote in Bajo -1 cows"                       => "a head count has to be a whole number from 1 to 10000000, but is -1"
   "herd \x1b[2J in Bajo 1 cow"                      => "the line has a control character in it"
-  "2026-09-31 move Cria to Bajo"                    => "expected `pasture`, `herd` or a date such as 2026-09-01, but found 2026-09-31"
+  "2026-09-31 move Cria to Bajo"                    => "expected `pasture`, `herd`, `prefer` or a date such as 2026-09-01, but found 2026-09-31"
   "2026-08-31 move Cria to Bajo"                    => "2026-08-31 is outside the season"
   "2026-10-01 move Cria to Bajo"                    => "2026-10-01 is outside the season"
   "2026-09-09 move Cria to Bajo entered 2026-09-08" => "it can't have been entered before it happened"

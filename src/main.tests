@@ -181,6 +181,7 @@ test "steers that were sold stop eating, and no pasture is set aside for them" w
 }
 
 const one_shower = "date,mm\n2026-10-03,20\n"
+const light_shower = "date,mm\n2026-10-02,12\n"
 
 test "the stock table adds up all five kinds of entry" with scenarios {
   with_tool(() => {
@@ -463,6 +464,25 @@ test "a change of stock that can't have happened is refused, with its line" with
   })
 }
 
+test "a wrong preference is refused, with its line" with scenarios {
+  with_tool(() => {
+    opening = """
+      season 2026-10-01 to 2026-10-05
+      pasture Bajo 20 ha 850 kg/ha rest 30
+      pasture Casa 30 ha 1500 kg/ha rest 30
+      pasture Fondo 80 ha 1800 kg/ha rest 30
+      herd Cria in Bajo 100 cows
+      """
+    death = "2026-10-03 died Cria 1 cow"
+    expect compare("{opening}\nprefer Cría Casa\n{death}", light_shower)
+      == refused(1, "book: line 6: nothing in the book starts a herd named Cría")
+    expect compare("{opening}\n{death}\nprefer Cria Casa Monte", light_shower)
+      == refused(1, "book: line 7: no pasture named Monte is listed above this line")
+    expect compare("{opening}\nprefer Cria Casa\n\nprefer Cria Fondo", light_shower)
+      == refused(1, "book: line 8: Cria already has a `prefer` line")
+  })
+}
+
 fn no_reading(first: Str, last: Str) -> CommandResult {
   remedy = "check the season's dates, or list dry days with 0"
   refused(1, "rain: no reading from {first} to {last}; {remedy}")
@@ -498,6 +518,8 @@ test "a bad line or a repeated date is reported before a gap in the rain" with s
     last_year = "date,mm\n2025-10-02,1\n"
     expect compare("{small_ranch}\n2026-10-02 move Cria to Z", last_year)
       == refused(1, "book: line 6: no pasture named Z is listed above this line")
+    expect compare("{small_ranch}\nprefer Lote B", last_year)
+      == refused(1, "book: line 6: nothing in the book starts a herd named Lote")
     expect compare(small_ranch, "{last_year}2025-10-03,-1")
       == refused(1, "rain: mm: has to be from 0 to 2000, on line 3")
     expect compare(small_ranch, "{last_year}2025-10-02,1")
