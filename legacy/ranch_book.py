@@ -184,8 +184,19 @@ class RanchBook:
                 pasture.rest()
         self.trodden_today = set(wanted_kg)
 
-    def next_moves(self):
-        """Maps each herd that should move to its next pasture, or to None if none will do."""
+    def take_pasture(self, ready, preferred, week_kg):
+        """Takes out of ready the first preferred pasture that has enough feed, or else its best."""
+        for at in [*preferred, *ready[:1]]:
+            if at in ready and self.pastures[at].feed_kg() >= week_kg:
+                ready.remove(at)
+                return at
+        return None
+
+    def next_moves(self, preferences):
+        """Maps each herd that should move to its next pasture, or to None if none will do.
+
+        preferences maps a herd's name to pastures, first choice first.
+        """
         wanted_kg = self.wanted_by_pasture()
         ready = [at for at, pasture in enumerate(self.pastures) if pasture.owed_days == 0]
         ready.sort(key=lambda at: (-self.pastures[at].feed_kg(), -self.pastures[at].rested_days))
@@ -194,6 +205,5 @@ class RanchBook:
         for name, herd in sorted(self.herds.items(), key=lambda item: (-item[1].daily_kg(), item[0])):
             here = self.pastures[herd.pasture]
             if here.is_grazed_hard() or here.feed_kg() < DAYS_OF_FEED * wanted_kg[herd.pasture]:
-                will_do = ready and self.pastures[ready[0]].feed_kg() >= DAYS_OF_FEED * herd.daily_kg()
-                moves[name] = ready.pop(0) if will_do else None
+                moves[name] = self.take_pasture(ready, preferences.get(name, []), DAYS_OF_FEED * herd.daily_kg())
         return moves

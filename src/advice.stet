@@ -2,6 +2,7 @@
 part advice_rules
 
 import ./accounts { kg_on }
+import ./book { Preference }
 import ./gates
 import ./ranch { Ranch, eaten_in }
 
@@ -104,7 +105,7 @@ fn rested_pastures(ranch: Ranch) -> List<Size> {
 }
 
 // Returns advice for every herd, by its name.
-pub fn recommend(ranch: Ranch) -> Map<Text, Advice> {
+pub fn recommend(ranch: Ranch, preferences: Map<Text, Preference>) -> Map<Text, Advice> {
   claim every _, advice in result {
     if advice is :move(to) { is_rested(ranch, to) }
   }
@@ -115,7 +116,7 @@ pub fn recommend(ranch: Ranch) -> Map<Text, Advice> {
     (result.get(name) == :stay) == not is_move_due(ranch, herd.pasture)
   }
 
-  claim every name: Text { is_best(ranch, result, name) }
+  claim every name: Text { is_best(ranch, preferences, result, name) }
 
   // Two herds never end up on the same ground.
   claim every name, advice in result {
@@ -152,7 +153,7 @@ pub fn recommend(ranch: Ranch) -> Map<Text, Advice> {
       }
     }
 
-    invariant every name: Text { is_best(ranch, advice, name) }
+    invariant every name: Text { is_best(ranch, preferences, advice, name) }
 
     // Without these two, the search for the next step is near its limit.
     prove every done in herds[..=turn] { eats_kg(ranch, done.key) == done.value.heads.eats_kg() }
@@ -172,9 +173,12 @@ pub fn recommend(ranch: Ranch) -> Map<Text, Advice> {
       continue
     }
 
-    best = free.min_by(at => (-by_group[group[at]].feed_kg, -ranch.accounts[at].rested_days, at))
-    if best is some(to)
-        and by_group[group[to]].feed_kg >= days_of_feed * herd.value.heads.daily_kg() {
+    // A preference only chooses among the free pastures, so it can't lead to one that's owed rest.
+    week_kg = days_of_feed * herd.value.heads.daily_kg()
+    choices = preferences.get(herd.key)?.pastures else []
+    best = choices.first_where(at => free.has(at) and by_group[group[at]].feed_kg >= week_kg)
+      else free.min_by(at => (-by_group[group[at]].feed_kg, -ranch.accounts[at].rested_days, at))
+    if best is some(to) and by_group[group[to]].feed_kg >= week_kg {
       advice[herd.key] = :move(to)
       taken = group[to]
       free.retain(at => group[at] != taken)
@@ -188,8 +192,14 @@ pub fn recommend(ranch: Ranch) -> Map<Text, Advice> {
 
 // The same rule from the pasture's side, with no mention of groups: a herd that takes the advice
 // can't walk, through any number of open gates, into a pasture that's owed rest.
-pub proof fn no_walk_reaches_owed_rest(ranch: Ranch, name: Text, path: [Size]) {
-  require gates.is_walk(ranch.gates, path), recommend(ranch).get(name) == :move(path[0])
+pub proof fn no_walk_reaches_owed_rest(
+  ranch: Ranch,
+  preferences: Map<Text, Preference>,
+  name: Text,
+  path: [Size],
+) {
+  require gates.is_walk(ranch.gates, path),
+    recommend(ranch, preferences).get(name) == :move(path[0])
   claim ranch.accounts.get(path[path.size - 1])?.owed_days == 0
 
   gates.walk_stays_in_group(ranch.gates, path)

@@ -1,10 +1,11 @@
-import ./book
-
-// The ranch after one day without growth.
-fn after_a_day(lines: [Text], home: Str) -> Ranch {
-  season_book = book.parse(
+fn one_day_book(lines: [Text], home: Str) -> book.Book {
+  book.parse(
     "season 2026-09-01 to 2026-09-01\npasture Home 10 ha {home} rest 30\n{lines.join("\n")}"
   )
+}
+
+// The ranch after one day without growth.
+fn after_a_day(season_book: book.Book) -> Ranch {
   var ranch = Ranch.opening(season_book)
   for entry in season_book.entries { ranch.apply(entry.action) }
   ranch.end_day(List.filled(ranch.pastures.size, 0))
@@ -13,8 +14,9 @@ fn after_a_day(lines: [Text], home: Str) -> Ranch {
 
 // Unless it's given more grass, Home has no feed, so its herds have to move.
 fn advice_for(lines: [Text], home: Str = "800 kg/ha") -> Text {
-  ranch = after_a_day(lines, home)
-  recommend(ranch)
+  season_book = one_day_book(lines, home)
+  ranch = after_a_day(season_book)
+  recommend(ranch, season_book.preferences)
     .map((name, advice) => match advice {
       :stay => "{name} stays"
       :move(to) => "{name} to {ranch.pastures[to].name}"
@@ -128,11 +130,68 @@ test "a herd that stays or has to wait leaves the ground to a smaller one" {
   expect advice_for([fair, lush, "herd Cria in Fair 10 cows", toro]) == "Cria stays, Toro to Lush"
 }
 
+test "a herd goes to its first choice, however much feed other ground has" {
+  ground = [fair, lush, pasture("Thin", 870), cria]
+  expect advice_for(ground + ["prefer Cria Thin Fair"]) == "Cria to Thin"
+  expect advice_for(ground + ["prefer Cria Fair Thin"]) == "Cria to Fair"
+}
+
+test "a preferred pasture with less than a week's feed is passed over" {
+  thin = pasture("Thin", 869)
+  expect advice_for([fair, lush, thin, cria, "prefer Cria Thin Fair"]) == "Cria to Fair"
+  expect advice_for([fair, lush, thin, cria, "prefer Cria Thin"]) == "Cria to Lush"
+  expect advice_for([thin, cria, "prefer Cria Thin"]) == "Cria waits"
+}
+
+test "a preferred pasture's feed is counted with that of those joined to it" {
+  others = [lush, pasture("East", 835), cria, open("East", "West"), "prefer Cria West"]
+  expect advice_for([pasture("West", 835)] + others) == "Cria to West"
+  expect advice_for([pasture("West", 834)] + others) == "Cria to Lush"
+}
+
+test "a preferred pasture is passed over while it, or one open to it, is owed rest" {
+  house = pasture("House", 1500)
+  others: List<Text> = [fair, lush, cria, "prefer Cria House Fair"]
+  expect advice_for(["{house} owed 1"] + others) == "Cria to House"
+  expect advice_for(["{house} owed 2"] + others) == "Cria to Fair"
+  expect advice_for([house, "{pasture("Tired", 900)} owed 2", open("House", "Tired")] + others)
+    == "Cria to Fair"
+  expect advice_for([house, "herd Toro in House 1 bull"] + others) == "Cria to Fair, Toro stays"
+}
+
+test "a herd that has to leave its preferred pasture isn't sent back into it" {
+  lines: List<Text> = [
+    "pasture Big 100 ha 3000 kg/ha rest 30",
+    "herd Cria in Home 600 cows",
+    "prefer Cria Home",
+  ]
+  expect advice_for(lines, home: "9000 kg/ha") == "Cria to Big"
+}
+
+test "a preference reserves nothing, and moves no herd that would stay" {
+  others: List<Text> = [fair, lush, cria, "herd Alta in Home 9 cows"]
+  expect advice_for(others + ["prefer Alta Lush"]) == "Cria to Lush, Alta to Fair"
+  expect advice_for(others + ["prefer Cria Fair", "prefer Alta Fair"])
+    == "Cria to Fair, Alta to Lush"
+  expect advice_for([lush, cria, "prefer Cria Lush"], home: "880 kg/ha") == "Cria stays"
+}
+
+test "a preference stays with its name through a split, a mix and a sale" {
+  lote = "2026-09-01 split Lote from Cria 9 cows"
+  mix = "2026-09-01 mix Cria into Lote"
+  others: List<Text> = [fair, lush, cria, "prefer Cria Fair"]
+  expect advice_for(others + [lote]) == "Lote to Lush, Cria to Fair"
+  expect advice_for(others + [lote, mix]) == "Lote to Lush"
+  expect advice_for(
+    others + ["2026-09-01 sold Cria 10 cows", "2026-09-01 bought Cria in Home 1 bull"]
+  ) == "Cria to Fair"
+}
+
 // A, B and C are joined, and are owed these days. Home is owed more, but is behind a closed gate.
 fn most_owed(a: Int, b: Int, c: Int) -> Text {
   joined =
     [("A", a), ("B", b), ("C", c)].map(((name, days)) => { "{pasture(name, 900)} owed {days + 1}" })
-  ranch = after_a_day(joined + [cria, open("A", "B"), open("C", "B")], "800 kg/ha")
+  ranch = after_a_day(one_day_book(joined + [cria, open("A", "B"), open("C", "B")], "800 kg/ha"))
   owed_rest_near(ranch, 2).map(at => ranch.pastures[at].name) else "none"
 }
 

@@ -57,12 +57,37 @@ spec fn will_do(ranch: Ranch, advice: Map<Text, Advice>, name: Text, pasture: In
     }
 }
 
-// A herd that moves gets the best ground that will do, and one waits only if none will.
-spec fn is_best(ranch: Ranch, advice: Map<Text, Advice>, name: Text) -> Bool {
+// It's on the herd's `prefer` line, and none that's before it there will do.
+spec fn is_first_choice(
+  ranch: Ranch,
+  advice: Map<Text, Advice>,
+  name: Text,
+  choices: [Size],
+  to: Int,
+) -> Bool {
+  any rank, choice in choices {
+    choice == to and every earlier in 0..rank { not will_do(ranch, advice, name, choices[earlier]) }
+  }
+}
+
+// A herd that moves gets the first of its preferred pastures that will do, or else the best ground
+// that will. One waits only if none will.
+spec fn is_best(
+  ranch: Ranch,
+  preferences: Map<Text, Preference>,
+  advice: Map<Text, Advice>,
+  name: Text,
+) -> Bool {
+  choices = preferences.get(name)?.pastures else []
   match advice.get(name) {
-    some(:move(to)) => will_do(ranch, advice, name, to) and every other in 0..ranch.pastures.size {
-      not (will_do(ranch, advice, name, other) and is_better(ranch, other, to))
-    }
+    some(:move(to)) => will_do(ranch, advice, name, to)
+      and if any choice in choices { will_do(ranch, advice, name, choice) } {
+        is_first_choice(ranch, advice, name, choices, to)
+      } else {
+        every other in 0..ranch.pastures.size {
+          not (will_do(ranch, advice, name, other) and is_better(ranch, other, to))
+        }
+      }
     some(:nowhere_to_go) => every other in 0..ranch.pastures.size {
       not will_do(ranch, advice, name, other)
     }

@@ -326,7 +326,8 @@ test "the new accounts and herds match the model" (steps: Steps, last_wait: Few)
 test "the next moves match the model" (steps: Steps, last_wait: Few) {
   expected = modeled(steps, last_wait)
   ranch = replay.replay(expected.book, expected.days)
-  expect advice.recommend(ranch) == expected.model.next_moves(expected.accounts)
+  expect advice.recommend(ranch, expected.book.preferences)
+    == expected.model.next_moves(expected.accounts)
 }
 
 test "each herd is sent only to rested ground that it has to itself" (
@@ -335,7 +336,7 @@ test "each herd is sent only to rested ground that it has to itself" (
 ) {
   expected = modeled(steps, last_wait)
   ranch = replay.replay(expected.book, expected.days)
-  recommended = advice.recommend(ranch)
+  recommended = advice.recommend(ranch, expected.book.preferences)
   expect Set.of(recommended.keys()) == Set.of(ranch.herds.by_name.keys())
 
   var taken = Set<Field>()
@@ -473,7 +474,8 @@ test "with no gates and nothing late, the two books agree" (steps: Steps, last_w
   closing = OldBook.replay_season(season.book, season.days)
   expect closing.accounts == ranch.accounts and closing.skipped_lines.is_empty()
   expect Map.of_pairs(closing.herds.map((name, it) => (name, it.herd))) == ranch.herds.by_name
-  expect Map.of_pairs(closing.herds.map((name, it) => (name, it.advice))) == advice.recommend(ranch)
+  expect Map.of_pairs(closing.herds.map((name, it) => (name, it.advice)))
+    == advice.recommend(ranch, season.book.preferences)
 }
 
 test "the old book has the herds that the new one would, from entries as they're entered" (

@@ -70,7 +70,7 @@ def replay_season(book, days):
                 skipped_lines.append(entry.line)
         ranch.end_day(day.date, float(day.mm))
 
-    moves = ranch.next_moves()
+    moves = ranch.next_moves({name: each.pastures for name, each in book.preferences.items()})
     return OldAccounts(
         [Account(each.grass_kg, each.grazed_kg, each.rested_days, each.owed_days) for each in ranch.pastures],
         {

@@ -189,7 +189,7 @@ fn agreed_advice(lines: [Text]) -> Map<Text, Advice> {
   ranch = replay.replay(season_book, days)
   expect closing.accounts == ranch.accounts
 
-  recommended = advice.recommend(ranch)
+  recommended = advice.recommend(ranch, season_book.preferences)
   expect Map.of_pairs(closing.herds.map((name, it) => (name, it.advice))) == recommended
   recommended
 }
@@ -210,6 +210,24 @@ test "the two books agree on just how much feed is enough" {
   }
 
   expect seen.has(:stay) and seen.has(:move(0)) and seen.has(:nowhere_to_go)
+}
+
+// B grows 15 kg. From 813 that makes 28 kg of feed, which is just a week's for the calf.
+test "the two books agree on when a preferred pasture is passed over" {
+  (ground, to) = each(
+    ("813 kg/ha rest 30 owed 1", 1),
+    ("812 kg/ha rest 30", 2),
+    ("4000 kg/ha rest 30 owed 2", 2),
+  )
+  recommended = agreed_advice([
+    "pasture A 1 ha 0 kg/ha rest 30",
+    "pasture B 1 ha {ground}",
+    "pasture C 1 ha 1500 kg/ha rest 30",
+    "pasture D 9 ha 3000 kg/ha rest 30",
+    "herd Guacho in A 1 calf",
+    "prefer Guacho A B C",
+  ])
+  expect recommended.get("Guacho") == :move(to)
 }
 
 // All three have too much grass to grow, so their feed stays equal.

@@ -181,7 +181,7 @@ fn Comparison.next_moves(self) -> Text {
     }
   }
 
-  recommended = advice.recommend(@ranch)
+  recommended = advice.recommend(@ranch, @book.preferences)
   var names = Set.of(@ranch.herds.by_name.keys())
   names.extend(@old_book.herds.keys())
 
