@@ -28,6 +28,7 @@ type Event =
   | mix(Name, Name)
   | swing(Field, Field)
   | stock(Name, StockEvent)
+  | prefer(Name, [Field; 3])
 
 type Loss = sold | died
 
@@ -65,6 +66,7 @@ data Model {
   animals: List<Animal>,
   gates: List<(Field, Field)> = [],
   ledger: List<(Text, Text)> = [],  // a column and a class, each time an animal comes or goes
+  preferred: Map<Name, List<Field>> = Map(),
 }
 
 fn Model.opening() -> Model {
@@ -83,7 +85,7 @@ fn Model.field_of(self, herd: Name) -> Field? {
   @animals.first_where(animal => animal.herd == herd)?.field
 }
 
-// Returns the event as it's written in a book, or none if it can't happen.
+// Returns the event as it's written in a book, or none if it can't happen or is no entry.
 fn Model.apply(edit self, event: Event) -> Text? {
   match event {
     :move(herd, to) => {
@@ -129,6 +131,11 @@ fn Model.apply(edit self, event: Event) -> Text? {
       "{if was_open { "close" } else { "open" }} {a.name} {b.name}"
     }
     :stock(herd, change) => @change_stock(herd, change)
+    :prefer(herd, fields) => {
+      _ = try @field_of(herd)
+      for field in fields { @preferred.get_or_insert(herd, []).push_unique(field) }
+      none
+    }
   }
 }
 
@@ -260,7 +267,8 @@ fn Model.next_moves(self, accounts: [Account]) -> Map<Text, Advice> {
       .filter(field => not taken.has(field) and @feed_kg(field, accounts) >= 7 * @eats_kg(herd))
       .sorted_by(field => -accounts[Int(field)].rested_days)
       .sorted_by(field => -@feed_kg(field, accounts))
-    if choices.first() is some(best) {
+    preferred = (@preferred.get(herd) else []).filter(field => choices.has(field))
+    if (preferred + choices).first() is some(best) {
       moves[herd.name] = :move(Int(best))
       taken += @walk_from(best)
     } else {
@@ -305,6 +313,10 @@ fn modeled(steps: [Step], last_wait: Few) -> Outcome {
     })
 
     model_day(edit accounts, model, reached, soil.grow(day, swards))
+  }
+
+  for herd, fields in model.preferred {
+    text += "prefer {herd.name} {fields.map(field => field.name).join(" ")}\n"
   }
 
   Outcome { book: book.parse(text + entries), days, model, accounts }
@@ -370,6 +382,35 @@ test "a move is printed as one just when its ground is rested" (steps: Steps, la
   printed = "{Comparison(season.book, season.days, closing, ranch)}"
   expect printed.lines().filter_map(line => line.cut_text("move to ").1.map(to => "{to}"))
     == expected
+}
+
+// The report's lines, with the "Next move" column cut down to whether it says to stay.
+fn report_without_moves(season_book: Book, days: [rain.Day]) -> List<Text> {
+  ranch = replay.replay(season_book, days)
+  closing = OldBook.replay_season(season_book, days)
+  var lines = List<Text>(), column: Size? = none
+  for line in "{Comparison(season_book, days, closing, ranch)}".lines() {
+    if line.is_empty() { column = none }
+    if line.ends_with("Next move") { column = line.size - "Next move".size }
+    lines.push(
+      if column is some(width) and not line.ends_with(" stay") {
+        line.first_bytes(width)
+      } else {
+        line
+      }
+    )
+  }
+
+  lines
+}
+
+test "preferences change nothing but the next moves, and move no herd that would stay" (
+  steps: Steps,
+  last_wait: Few,
+) {
+  season = modeled(steps, last_wait)
+  expect report_without_moves(season.book, season.days)
+    == report_without_moves(Book { ..season.book, preferences: Map() }, season.days)
 }
 
 test "a pasture is printed as ready now just when its ground is rested" (
