@@ -104,6 +104,29 @@ fn rested_pastures(ranch: Ranch) -> List<Size> {
   rested
 }
 
+// The first of a herd's choices that's free and has enough feed, or else the best free pasture that
+// has. A preference only chooses among the free ones, so it can't lead to one that's owed rest.
+fn choose(ranch: Ranch, by_group: [Outlook], free: [Size], choices: [Size], week_kg: Int) -> Size? {
+  proved require by_group.size == ranch.pastures.size
+    and every at in free { at < ranch.pastures.size }
+  proved require every label, outlook in by_group { outlook.feed_kg == feed_in(ranch, label) }
+  claim if result is some(to) {
+    free.has(to) and feed_near(ranch, to) >= week_kg and every other in free {
+      not (feed_near(ranch, other) >= week_kg and is_better(ranch, choices, other, to))
+    }
+  } else {
+    every other in free { feed_near(ranch, other) < week_kg }
+  }
+
+  group = ranch.gates.group
+  for at in choices {
+    if free.has(at) and by_group[group[at]].feed_kg >= week_kg { return at }
+  }
+
+  best = try free.min_by(at => (-by_group[group[at]].feed_kg, -ranch.accounts[at].rested_days, at))
+  if by_group[group[best]].feed_kg >= week_kg { best } else { none }
+}
+
 // Returns advice for every herd, by its name.
 pub fn recommend(ranch: Ranch, preferences: Map<Text, Preference>) -> Map<Text, Advice> {
   claim every _, advice in result {
@@ -173,12 +196,9 @@ pub fn recommend(ranch: Ranch, preferences: Map<Text, Preference>) -> Map<Text, 
       continue
     }
 
-    // A preference only chooses among the free pastures, so it can't lead to one that's owed rest.
-    week_kg = days_of_feed * herd.value.heads.daily_kg()
     choices = preferences.get(herd.key)?.pastures else []
-    best = choices.first_where(at => free.has(at) and by_group[group[at]].feed_kg >= week_kg)
-      else free.min_by(at => (-by_group[group[at]].feed_kg, -ranch.accounts[at].rested_days, at))
-    if best is some(to) and by_group[group[to]].feed_kg >= week_kg {
+    week_kg = days_of_feed * herd.value.heads.daily_kg()
+    if choose(ranch, by_group, free, choices, week_kg) is some(to) {
       advice[herd.key] = :move(to)
       taken = group[to]
       free.retain(at => group[at] != taken)

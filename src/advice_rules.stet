@@ -36,8 +36,16 @@ spec fn chooses_before(ranch: Ranch, a: Text, b: Text) -> Bool {
   eats_kg(ranch, a) > eats_kg(ranch, b) or (eats_kg(ranch, a) == eats_kg(ranch, b) and a < b)
 }
 
-// More feed is better, then a longer rest, and then an earlier place in the list.
-spec fn is_better(ranch: Ranch, a: Int, b: Int) -> Bool {
+// A pasture's place on a herd's `prefer` line. Those that aren't on it all come last.
+spec fn rank(choices: [Size], pasture: Int) -> Int {
+  choices.find_where(choice => choice == pasture) else choices.size
+}
+
+// An earlier choice is better, then more feed, then a longer rest, and then an earlier place in the
+// list of pastures.
+spec fn is_better(ranch: Ranch, choices: [Size], a: Int, b: Int) -> Bool {
+  opaque
+  if rank(choices, a) != rank(choices, b) { return rank(choices, a) < rank(choices, b) }
   if feed_near(ranch, a) != feed_near(ranch, b) { return feed_near(ranch, a) > feed_near(ranch, b) }
   rested_a = ranch.accounts.get(a)?.rested_days else 0
   rested_b = ranch.accounts.get(b)?.rested_days else 0
@@ -57,21 +65,7 @@ spec fn will_do(ranch: Ranch, advice: Map<Text, Advice>, name: Text, pasture: In
     }
 }
 
-// It's on the herd's `prefer` line, and none that's before it there will do.
-spec fn is_first_choice(
-  ranch: Ranch,
-  advice: Map<Text, Advice>,
-  name: Text,
-  choices: [Size],
-  to: Int,
-) -> Bool {
-  any rank, choice in choices {
-    choice == to and every earlier in 0..rank { not will_do(ranch, advice, name, choices[earlier]) }
-  }
-}
-
-// A herd that moves gets the first of its preferred pastures that will do, or else the best ground
-// that will. One waits only if none will.
+// A herd that moves gets the best ground that will do, and one waits only if none will.
 spec fn is_best(
   ranch: Ranch,
   preferences: Map<Text, Preference>,
@@ -80,14 +74,9 @@ spec fn is_best(
 ) -> Bool {
   choices = preferences.get(name)?.pastures else []
   match advice.get(name) {
-    some(:move(to)) => will_do(ranch, advice, name, to)
-      and if any choice in choices { will_do(ranch, advice, name, choice) } {
-        is_first_choice(ranch, advice, name, choices, to)
-      } else {
-        every other in 0..ranch.pastures.size {
-          not (will_do(ranch, advice, name, other) and is_better(ranch, other, to))
-        }
-      }
+    some(:move(to)) => will_do(ranch, advice, name, to) and every other in 0..ranch.pastures.size {
+      not (will_do(ranch, advice, name, other) and is_better(ranch, choices, other, to))
+    }
     some(:nowhere_to_go) => every other in 0..ranch.pastures.size {
       not will_do(ranch, advice, name, other)
     }
