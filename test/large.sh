@@ -53,6 +53,16 @@ with open("trading", "w") as book:
         print(f"{date} bought draft 10000000 steers", file=book)
         print(f"{date} sold draft 10000000 steers", file=book)
         print(f"{date} died draft 10000000 steers", file=book)
+
+# Each of 500 herds prefers all of 500 pastures, and has to pass over those that are taken.
+with open("choosy", "w") as book:
+    print(f"season {first} to {first}", file=book)
+    print("pasture bare 1 ha 0 kg/ha rest 30", file=book)
+    for at in range(500):
+        print(f"pasture p{at} {100 + at} ha 1500 kg/ha rest 30", file=book)
+    for at in range(500):
+        print(f"herd h{at} in bare {600 - at} cows", file=book)
+        print(f"prefer h{at} bare", *(f"p{choice}" for choice in range(500)), file=book)
 PYTHON
 
 "$PROGRAM" large rain > out
@@ -67,3 +77,7 @@ grep -qx 'Cattle: 1 cow, 36,530,000,000 bulls' out
 grep -qx 'steers 0 0 73060000000 36530000000 36530000000 0 0 0 0' out
 grep -qx 'calves 0 36530000000 0 0 0 0 36530000000 0 0' out
 grep -q '^total 1 .* 36530000001 36530000001$' out
+
+"$PROGRAM" choosy rain | tr -s ' ' > out
+test "$(grep -Ecx 'h([0-9]+) old bare [0-9]+ cows move to p\1' out)" = 500
+awk '$2 == "old" { old = $NF } $1 == "new" && /move to/ && $NF == old' out | wc -l | grep -qx 500
