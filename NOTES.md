@@ -22,7 +22,7 @@
 10. No herd is ever empty, and cattle that have gone neither eat nor keep a pasture from resting
     after that day.
 11. A preference changes nothing but the "Next move" column, and never moves a herd that would have
-    stayed. A book with no `prefer` line is reported as if there were no such thing.
+    stayed. A book with no `prefer` line gives the report that it always did.
 
 ## Other rules
 - A day goes: its entries, in the order of their lines; then growth; then grazing, where the cattle

@@ -69,6 +69,27 @@ could reach still loses that day's rest. Cattle that are bought and sold on one 
 through. The old book counts each of these entries from the day it was entered, and skips the whole
 of one that doesn't fit its own herds.
 
+A `prefer` line has no date. It names a herd, and then where that herd goes, first choice first:
+
+    prefer Cria Casa Monte
+
+When the herd should move, it's sent to the first pasture on its line, even if other ground has more
+feed. A pasture is passed over for the next if:
+- it, or one that's joined to it, is still owed rest;
+- it has less than a week's feed for the herd, counting those that are joined to it; or
+- a herd that chose earlier was sent to it, or to one that's joined to it.
+
+If all are passed over, the herd chooses like any other. The herd that eats the most still chooses
+first, so a preference reserves nothing. It changes only the "Next move" column, and never moves a
+herd that would have stayed. Both books follow it, each by its own accounts.
+
+The line may come before or after the herd appears. It applies to whichever herd has that name at
+the season's end, and does nothing if none has. A split or a mix passes no preference on. The line
+is refused if:
+- it has no pasture, repeats one, or names one that isn't listed above it;
+- the herd already has a `prefer` line; or
+- no `herd` line, split or purchase with `in`, anywhere in the book, starts a herd of that name.
+
 The rain is a CSV file with the columns `date` and `mm`. Each line is a reading, even one of 0 mm,
 and they can be in any order. The file is refused if:
 - more than 30 days of the season in a row have no reading, at its start, in its middle or at its
@@ -89,7 +110,8 @@ file that stops 30 days early still gives a report, without that month's rain.
 - Grazing is light below 300 kg a hectare since the last finished rest, moderate below 600, and
   then hard. The pasture is owed its usual rest, half as much again, or twice as much.
 - A herd should move when its ground is grazed hard, or has less than a week's feed above 800 kg a
-  hectare. It's sent to the rested ground with the most feed, if that's enough for a week.
+  hectare. Unless a preference decides, it's sent to the rested ground with the most feed, if that's
+  enough for a week.
 
 NOTES.md has the finer rules.
 
@@ -132,10 +154,12 @@ Proved, of the new book:
 - **Grazing.** Each day, joined pastures are charged between them just what their herds eat. Each
   keeps its grass and its growth, less its share, or nothing if that's more than it has. The size of
   each share is only tested, and so are the opening grass and what Python is asked to grow.
-- **Moves.** A herd is told to stay just when no move is due. Otherwise it's sent to the best ground
-  that has a week's feed for it and that no herd took before it, and waits only if there's none.
-  It's never sent to a pasture that's owed rest, or from which open gates lead to one, and two herds
-  are never sent to the same or joined pastures.
+- **Moves.** A herd is told to stay just when no move is due, whatever it prefers. Otherwise it's
+  sent to rested ground that has a week's feed for it and that no herd took before it: the first
+  such pasture that it prefers, or else the best. It waits only if there's none. It's never sent to
+  a pasture that's owed rest, or from which open gates lead to one, and two herds are never sent to
+  the same or joined pastures. That the report uses the book's preferences, and that they change
+  nothing else in it, is only tested.
 
 Proved, of both books' moves:
 - A "move to" in the "Next move" column names one pasture. No cattle can reach it, and no rest is
@@ -148,11 +172,12 @@ Proved, of the rain's readings as they were read:
 - Readings that are accepted give each of the season's days, in order, with its own rain or else 0.
 
 Only tested:
-- Reading the two files. All that's proved there is that pastures have different names, and that
-  every entry is within the season.
+- Reading the two files, `prefer` lines included. All that's proved there is that pastures have
+  different names, and that every entry is within the season.
 - The rest of the report, including the ready dates and that each herd's row has its own move, and
   the messages and exit codes.
-- All of the Python. Its growth and its soil's loss of water are pinned for each month.
+- All of the Python, including how it follows preferences. Its growth and its soil's loss of water
+  are pinned for each month.
 
 Generated seasons are compared with a slow model that follows each animal, for their accounts, their
 moves, and the moves and stock that are printed, and with the old book where the two should agree.
