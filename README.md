@@ -130,15 +130,17 @@ is what the new book's herds hold at the end, and Old book is what the old one's
 columns add up the entries, however late they were written.
 
 ## What's proved, and what's tested
-The proofs start from the book as it was read, and are about runs that finish. src/written.stet says
-what its entries mean, and src/advice_rules.stet has the rules for a move.
+The proofs start from the two files as they were read, and are about runs that finish. They stop
+before the report is printed, so that each figure and move is shown rightly, in its own row, is only
+tested. src/written.stet says what the book's entries mean, and src/advice_rules.stet has the rules
+for a move.
 
 Proved, of the new book:
 - **Head counts.** In every class, a replay ends with its opening count, plus born, bought and class
   in, less sold, died and class out. Splitting and mixing change no count.
 - **The stock table.** Each class's figures balance in that way, and its Opening and Closing are
   what the herds hold. That each entry is in the right column is only tested, and so are the Old
-  book column, the totals and the printing.
+  book column and the totals.
 - **Entries.** Each one leaves the herds and gates as it says, and every other herd and gate as it
   was. It's refused just when it can't have happened. That only calves are born, and which changes
   of class are allowed, are a part of reading the book, and so are only tested.
@@ -147,24 +149,27 @@ Proved, of the new book:
 - **Late entries.** Each day of the season is grazed once, with the herds and gates as everything
   that had happened by then leaves them, whenever it was written down.
 - **Gates.** Pastures count as joined just when there's a way between them through open gates.
-- **Rest.** "Rested" is exactly the latest run of whole days on which no cattle could reach the
-  pasture. One that they can reach at a day's end is owed at least its usual rest, and only such
-  whole days pay that off, one each. Each day's grazing leaves it owed just what light, moderate or
-  hard grazing calls for, or what it was owed before if that's more.
-- **Grazing.** Each day, joined pastures are charged between them just what their herds eat. Each
-  keeps its grass and its growth, less its share, or nothing if that's more than it has. The size of
-  each share is only tested, and so are the opening grass and what Python is asked to grow.
-- **Moves.** A herd is told to stay just when no move is due, whatever it prefers. Otherwise it's
-  sent to rested ground that has a week's feed for it and that no herd took before it: the first
-  such pasture that it prefers, or else the best. It waits only if there's none. It's never sent to
-  a pasture that's owed rest, or from which open gates lead to one, and two herds are never sent to
-  the same or joined pastures. That the report uses the book's preferences, and that they change
-  nothing else in it, is only tested.
+- **Rest.** A day of rest is a whole day on which no cattle could reach the pasture. "Rested" counts
+  such days in a row, back from the season's last. Each pays off one day that's owed, and nothing
+  else does.
+- **Rest owed.** A pasture that cattle can reach at a day's end is owed what its light, moderate or
+  hard grazing calls for, or what it was owed before if that's more. That's never less than its
+  usual rest.
+- **Grazing.** Each day, joined pastures are charged between them just what their herds eat. A
+  pasture's grass goes up by its growth and down by its share, but never below 0. The size of each
+  share is only tested, and so are the opening grass and each day's growth.
+- **When a herd moves.** It stays just when no move is due, whatever it prefers.
+- **Where it goes.** It's sent only to rested ground that has a week's feed for it, and that no
+  earlier herd was sent to. It gets the first such pasture that it prefers, or else the one with the
+  most feed, and has nowhere to go only if there's none. That the preferences used are those in the
+  book, and that they change nothing else in the report, is only tested.
+- **Where it never goes.** No herd is sent to a pasture that's owed rest, or from which open gates
+  lead to one. Two herds are never sent to the same or joined pastures.
 
-Proved, of both books' moves:
-- A "move to" in the "Next move" column names one pasture. No cattle can reach it, and no rest is
-  owed to it or to any that's open to it. The proof stops at the cells of that table. Laying them
-  out and printing them is only tested, and so is the wording of a "NO".
+Proved, of the "Next move" column, in both books' rows:
+- A "move to" names one pasture. By the new book's accounts, no cattle can reach it, and no rest is
+  owed to it or to any that's open to it. Nothing more is proved of the old book's moves. Even
+  without a "NO", they can put two herds on joined pastures.
 
 Proved, of the rain's readings as they were read:
 - No report is printed unless they cover the season by the rule above, and they're refused just when
@@ -174,8 +179,8 @@ Proved, of the rain's readings as they were read:
 Only tested:
 - Reading the two files, `prefer` lines included. All that's proved there is that pastures have
   different names, and that every entry is within the season.
-- The rest of the report, including the ready dates and that each herd's row has its own move, and
-  the messages and exit codes.
+- The rest of the report, including the ready dates and the wording of a "NO", and the messages and
+  exit codes.
 - All of the Python, including how it follows preferences. Its growth and its soil's loss of water
   are pinned for each month.
 
