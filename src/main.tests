@@ -939,3 +939,27 @@ test "an error in Python ends the run, and nothing is printed" with scenarios {
     expect compare(small_ranch) == refused(4, "the old book failed: no growth")
   })
 }
+
+const december_book = """
+  season 2026-12-01 to 2026-12-31
+  pasture Bajo 100 ha 900 kg/ha rest 30
+  pasture Casa 50 ha 1500 kg/ha rest 30
+  herd Cria in Bajo 150 cows
+  """
+
+test "a reading whose year is mistyped shows as outside the season" with scenarios {
+  with_tool(() => {
+    printed = compare(december_book, "date,mm\n2026-12-01,0\n2025-12-08,80\n2026-12-20,60\n").stdout
+    expect printed.lines()[1]
+      == "As of the end of 2026-12-31; last rain reading 2026-12-20; 1 outside the season"
+  })
+}
+
+test "the report says which day it means by now" with scenarios {
+  with_tool(() => {
+    january = "season 2027-01-01 to 2027-01-31\npasture Casa 50 ha 1500 kg/ha rest 30 owed 30"
+    lines = compare(january, "date,mm\n2027-01-05,10\n").stdout.lines()
+    expect lines.count(line => line.ends_with(" now")) == 2
+    expect lines[1] == "As of the end of 2027-01-31; last rain reading 2027-01-05"
+  })
+}
