@@ -963,3 +963,44 @@ test "the report says which day it means by now" with scenarios {
     expect lines[1] == "As of the end of 2027-01-31; last rain reading 2027-01-05"
   })
 }
+
+// A day from 2026-12-29 to 2027-01-05. There are few, so that readings often fall at a season's
+// ends.
+type NearNewYear = Int where -3 <= it <= 4
+
+fn date_at(offset: NearNewYear) -> Text {
+  if offset < 0 { "2026-12-{32 + offset}" } else { "2027-01-0{1 + offset}" }
+}
+
+test "every report gives its last day, its last reading, and how many it left out" (
+  ends: [NearNewYear; 2],
+  listed: List<(NearNewYear, rain.Millimeters)>,
+) with scenarios {
+  first = min(ends[0], ends[1])
+  last = max(ends[0], ends[1])
+  readings = Map.of_pairs(listed)
+  used = readings.keys().filter(day => first <= day <= last)
+
+  var expected = "As of the end of {date_at(last)}; "
+  expected += if used.max() is some(day) {
+    "last rain reading {date_at(day)}"
+  } else {
+    "no rain reading"
+  }
+
+  if used.size < readings.size {
+    expected += "; {readings.size - used.size} outside the season"
+  }
+
+  with_tool(() => {
+    outcome = compare(
+      "season {date_at(first)} to {date_at(last)}",
+      "date,mm\n" + readings.map((day, mm) => "{date_at(day)},{mm}\n").join(""),
+    )
+    if used.is_empty() and not readings.is_empty() {
+      expect outcome == no_reading(date_at(first), date_at(last))
+    } else {
+      expect outcome.stdout.lines()[1] == expected
+    }
+  })
+}
