@@ -41,6 +41,9 @@ word, a pasture is listed before it's used, and `#` starts a comment.
     2026-10-20 close Bajo Cerro
     2026-11-10 mix Destete into Cria
 
+**For today's advice, end the season today.** The program doesn't know today's date, so it replays
+days that haven't come yet like any others, and `now` means the end of the season's last day.
+
 The book has dates but no hours. When cattle only pass through a pasture, as when its gate is opened
 and closed on one day, that costs it the day's rest, but isn't grazing. So a gate that's used every
 day has to be entered as open for all of that time.
@@ -102,7 +105,13 @@ with a reading of 0 now and then. The refusal names the earliest such run of day
     herds: rain.csv: no reading from 2026-09-23 to 2026-11-30; check the season's dates, or list dry days with 0
 
 A gap of up to 30 days counts as dry, since nothing can tell a dry day from a missing reading. So a
-file that stops 30 days early still gives a report, without that month's rain.
+file that stops 30 days early still gives a report, without that month's rain. Check the report's
+second line:
+
+    As of the end of 2026-12-31; last rain reading 2026-12-20; 1 outside the season
+
+That's the season's last day, the latest reading within the season (or `no rain reading`), and how
+many readings are outside it, if any are. Those grow no grass, and may have a mistyped date.
 
 ## The accounts
 - Each day a cow eats 10 kg of dry matter, a bull 12, a steer 9, a heifer 7 and a calf 4. Cattle

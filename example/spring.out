@@ -1,4 +1,5 @@
 Season 2026-09-01 to 2026-11-30, with 183.0 mm of rain
+As of the end of 2026-11-30; last rain reading 2026-11-21
 Cattle: 180 cows, 7 bulls, 130 steers, 40 heifers, 110 calves
 
 Grass, in kg of dry matter a hectare

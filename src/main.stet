@@ -53,18 +53,20 @@ fn run(options: Options) {
   book_text = read_file(options.book)
   rain_text = read_file(options.rain)
   season_book = book.parse(book_text) catch e { fail bad_input(options.book, "{e}") }
-  days = rain.parse(rain_text, season_book.season) catch e { fail bad_input(options.rain, "{e}") }
+  rainfall = rain.parse(rain_text, season_book.season) catch e {
+    fail bad_input(options.rain, "{e}")
+  }
 
-  ranch = replay.replay(season_book, days) catch e {
+  ranch = replay.replay(season_book, rainfall.days) catch e {
     fail match e {
       book.BookError(mistake) => bad_input(options.book, "{mistake}")
       glue.LibraryError(error) => python_failed(error)
     }
   }
 
-  old_accounts = OldBook.replay_season(season_book, days) catch e { fail python_failed(e) }
+  old_accounts = OldBook.replay_season(season_book, rainfall.days) catch e { fail python_failed(e) }
 
-  comparison = Comparison(season_book, days, old_accounts, ranch)
+  comparison = Comparison(season_book, rainfall, old_accounts, ranch)
   io.with_stdout(add => add("{comparison}")) catch e {
     fail Failure { trouble: :output_lost, message: "the output is incomplete: {e}" }
   }

@@ -127,7 +127,7 @@ test "each book's rows show its own herds, in order of name" with scenarios {
       2026-10-01 move Toros to B entered 2026-10-02
       2026-10-01 move Lote to B entered 2026-10-02
       """)
-    expect lines[3..21] == [
+    expect lines[4..22] == [
       "Grass, in kg of dry matter a hectare",
       "Pasture Old New Difference",
       "A 1517 1520 +3",
@@ -203,6 +203,7 @@ test "the stock table adds up all five kinds of entry" with scenarios {
       """
     expected = """
       Season 2026-10-01 to 2026-10-20, with 20.0 mm of rain
+      As of the end of 2026-10-20; last rain reading 2026-10-03
       Cattle: 43 cows, 2 bulls, 16 steers, 8 heifers, 28 calves
 
       Stock, in head
@@ -251,6 +252,7 @@ test "a sale that's entered late ends a herd behind an open gate" with scenarios
       """
     expected = """
       Season 2026-10-01 to 2026-10-20, with 20.0 mm of rain
+      As of the end of 2026-10-20; last rain reading 2026-10-03
       No cattle
 
       Stock, in head
@@ -296,6 +298,7 @@ test "a herd's name is used again, and cattle pass through ground that's owed re
       """
     expected = """
       Season 2026-10-01 to 2026-10-10, with 20.0 mm of rain
+      As of the end of 2026-10-10; last rain reading 2026-10-03
       Cattle: 3 bulls
 
       Stock, in head
@@ -345,6 +348,7 @@ test "the old book's stock has only the entries that it could follow" with scena
       """
     expected = """
       Season 2026-10-01 to 2026-10-10, with 20.0 mm of rain
+      As of the end of 2026-10-10; last rain reading 2026-10-03
       Cattle: 25 cows, 24 steers, 6 heifers, 10 calves
 
       Stock, in head
@@ -399,7 +403,7 @@ test "one entry of any kind brings the stock table, even if it's entered after t
       lines = report_lines(
         "{small_ranch}\nherd Toros in A 1200 bulls\n2026-10-02 {entry} entered 2026-12-01"
       )
-      expect lines[3] == "Stock, in head" and lines.any(line => line.starts_with("bulls 1200 "))
+      expect lines[4] == "Stock, in head" and lines.any(line => line.starts_with("bulls 1200 "))
       expect lines.last()
         == "line 7 2026-10-02 {entry.words().list()[..2].join(" ")} entered after the season"
     }
@@ -420,6 +424,7 @@ test "a herd goes where it prefers, and leaves the most feed to the next" with s
       """
     expected = """
       Season 2026-10-01 to 2026-10-05, with 12.0 mm of rain
+      As of the end of 2026-10-05; last rain reading 2026-10-02
       Cattle: 100 cows, 60 steers
 
       Grass, in kg of dry matter a hectare
@@ -470,6 +475,7 @@ test "a preferred pasture that's too small is passed over" with scenarios {
       """
     expected = """
       Season 2026-10-01 to 2026-10-05, with 12.0 mm of rain
+      As of the end of 2026-10-05; last rain reading 2026-10-02
       Cattle: 100 cows, 60 steers
 
       Grass, in kg of dry matter a hectare
@@ -529,6 +535,7 @@ test "a preference takes nothing from a hungrier herd, and moves none that would
       """
     expected = """
       Season 2026-10-01 to 2026-10-05, with 12.0 mm of rain
+      As of the end of 2026-10-05; last rain reading 2026-10-02
       Cattle: 100 cows, 5 bulls, 60 steers
 
       Grass, in kg of dry matter a hectare
@@ -591,6 +598,7 @@ test "only the new book follows a preference through an open gate" with scenario
       """
     expected = """
       Season 2026-10-01 to 2026-10-05, with 12.0 mm of rain
+      As of the end of 2026-10-05; last rain reading 2026-10-02
       Cattle: 100 cows, 60 steers
 
       Grass, in kg of dry matter a hectare
@@ -652,6 +660,7 @@ test "a preference goes with the name, wherever its line is" with scenarios {
       """
     expected = """
       Season 2026-10-01 to 2026-10-05, with 12.0 mm of rain
+      As of the end of 2026-10-05; last rain reading 2026-10-02
       Cattle: 100 cows, 20 heifers, 60 calves
 
       Stock, in head
@@ -873,6 +882,7 @@ test "a drought is reported if a 0 follows every thirty days without a reading" 
   with_tool(() => {
     expected = """
       Season 2026-09-01 to 2026-12-01, with 0.0 mm of rain
+      As of the end of 2026-12-01; last rain reading 2026-11-01; 1 outside the season
       Cattle: 80 cows
 
       Grass, in kg of dry matter a hectare
@@ -904,6 +914,7 @@ test "a rain file with only its heading will do for thirty days" with scenarios 
   with_tool(() => {
     expected = """
       Season 2026-09-01 to 2026-09-30, with 0.0 mm of rain
+      As of the end of 2026-09-30; no rain reading
       Cattle: 80 cows
 
       Grass, in kg of dry matter a hectare

@@ -6,7 +6,7 @@ import ./advice { Advice }
 import ./book { Book }
 import ./cattle { Class }
 import ./old_book { OldAccounts, OldBook, Soil, Sward }
-import ./rain
+import ./rain { Rainfall }
 import ./ranch { Ranch }
 import ./replay
 import ./report { Comparison }
@@ -379,7 +379,7 @@ test "a move is printed as one just when its ground is rested" (steps: Steps, la
     }
   }
 
-  printed = "{Comparison(season.book, season.days, closing, ranch)}"
+  printed = "{Comparison(season.book, Rainfall { days: season.days }, closing, ranch)}"
   expect printed.lines().filter_map(line => line.cut_text("move to ").1.map(to => "{to}"))
     == expected
 }
@@ -389,7 +389,7 @@ fn report_without_moves(season_book: Book, days: [rain.Day]) -> List<Text> {
   ranch = replay.replay(season_book, days)
   closing = OldBook.replay_season(season_book, days)
   var lines = List<Text>(), column: Size? = none
-  for line in "{Comparison(season_book, days, closing, ranch)}".lines() {
+  for line in "{Comparison(season_book, Rainfall { days }, closing, ranch)}".lines() {
     if line.is_empty() { column = none }
     if line.ends_with("Next move") { column = line.size - "Next move".size }
     lines.push(
@@ -420,7 +420,7 @@ test "a pasture is printed as ready now just when its ground is rested" (
   season = modeled(steps, last_wait)
   ranch = replay.replay(season.book, season.days)
   closing = OldBook.replay_season(season.book, season.days)
-  printed = "{Comparison(season.book, season.days, closing, ranch)}"
+  printed = "{Comparison(season.book, Rainfall { days: season.days }, closing, ranch)}"
 
   // The rest table comes first, with a row of the new book for each pasture.
   rows = printed.lines().filter(line => line.trim().starts_with("new "))
@@ -453,7 +453,7 @@ test "cattle put in on a ready date find rested ground, or the report warns of t
   season = modeled(steps, last_wait)
   ranch = replay.replay(season.book, season.days)
   closing = OldBook.replay_season(season.book, season.days)
-  printed = "{Comparison(season.book, season.days, closing, ranch)}"
+  printed = "{Comparison(season.book, Rainfall { days: season.days }, closing, ranch)}"
 
   rows = printed.lines().filter(line => line.trim().starts_with("new "))
   for field in Field.all {
@@ -489,7 +489,7 @@ test "the printed stock table matches the model" (steps: Steps, last_wait: Few) 
   season = modeled(steps, last_wait)
   ranch = replay.replay(season.book, season.days)
   closing = OldBook.replay_season(season.book, season.days)
-  printed = "{Comparison(season.book, season.days, closing, ranch)}"
+  printed = "{Comparison(season.book, Rainfall { days: season.days }, closing, ranch)}"
 
   var expected = List<Text>()
   for row in ["cows", "bulls", "steers", "heifers", "calves", "total"] {

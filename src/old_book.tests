@@ -110,7 +110,7 @@ fn old_replay(entries: [Text]) -> OldAccounts {
     herd Cria in A 30 cows
     """
   season_book = book.parse("{opening}\n{entries.join("\n")}")
-  OldBook.replay_season(season_book, rain.parse("date,mm", season_book.season))
+  OldBook.replay_season(season_book, rain.parse("date,mm", season_book.season).days)
 }
 
 test "the old book counts rest behind an open gate, and sends a herd there" {
@@ -184,7 +184,7 @@ test "the old book skips a birth until it knows of a cow or a heifer in the herd
 // Replays one day in both books, expects them to agree, and returns the advice for each herd.
 fn agreed_advice(lines: [Text]) -> Map<Text, Advice> {
   season_book = book.parse("season 2026-10-01 to 2026-10-01\n{lines.join("\n")}")
-  days = rain.parse("date,mm", season_book.season)
+  days = rain.parse("date,mm", season_book.season).days
   closing = OldBook.replay_season(season_book, days)
   ranch = replay.replay(season_book, days)
   expect closing.accounts == ranch.accounts

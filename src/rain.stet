@@ -119,19 +119,31 @@ fn find_gap(readings: Readings, season: Season) -> Gap? {
   none
 }
 
-// Returns every day of the season, in order. A day that the record leaves out was dry, but a record
-// that doesn't cover the season is refused.
-pub fn parse(text: Str, season: Season) -> List<Day> {
-  claim if succeeds { is_every_day(result, season) }
+// What the record says of one season.
+pub data Rainfall {
+  days: List<Day>,             // every day of the season, in order
+  last_reading: Date? = none,  // the latest within the season
+  readings_outside: Size = 0,
+}
+
+// A day that the record leaves out was dry, but a record that doesn't cover the season is refused.
+pub fn parse(text: Str, season: Season) -> Rainfall {
+  claim if succeeds { is_every_day(result.days, season) }
   claim succeeds == any parse_readings(_) returned readings { covers(readings, season) }
   claim every parse_readings(_) returned readings {
     if succeeds {
-      every day in result { day.mm == (readings.get(day.date) else 0) }
+      every day in result.days { day.mm == (readings.get(day.date) else 0) }
     }
   }
 
   readings = parse_readings(text)
   if find_gap(readings, season) is some(gap) { fail gap }
 
-  season.first.through(season.last).map(date => Day { date, mm: readings.get(date) else 0 })
+  within = readings.keys().filter(date => season.first <= date <= season.last)
+  Rainfall {
+    days: season.first.through(season.last)
+      .map(date => Day { date, mm: readings.get(date) else 0 }),
+    last_reading: within.max(),
+    readings_outside: readings.size - within.size,
+  }
 }

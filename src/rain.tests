@@ -2,8 +2,8 @@ import sim
 
 // The rain on each day of the season, or else the reason for refusing it.
 fn outcome(text: Str, season: Season) -> Text {
-  days = parse(text, season) catch e { return "{e}" }
-  days.map(day => "{day.date.day}:{day.mm}").join(" ")
+  rainfall = parse(text, season) catch e { return "{e}" }
+  rainfall.days.map(day => "{day.date.day}:{day.mm}").join(" ")
 }
 
 fn three_days(text: Str) -> Text {
@@ -100,7 +100,7 @@ test "a record is refused just when the model says, and is otherwise taken as it
   if refused_run(readings.map(reading => reading.date), season) is some((first, last)) {
     expect outcome(text, season).starts_with("no reading from {first} to {last};")
   } else {
-    expect parse(text, season)
+    expect parse(text, season).days
       == season.first.through(season.last)
         .map(day => readings.first_where(reading => reading.date == day)
           else Day { date: day, mm: 0 })

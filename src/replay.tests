@@ -10,7 +10,7 @@ fn replayed(last_day: Str, entries: [Text]) -> Ranch {
     herd Cria in A 30 cows
     """
   season_book = book.parse("{opening}\n{entries.join("\n")}")
-  replay(season_book, rain.parse("date,mm", season_book.season))
+  replay(season_book, rain.parse("date,mm", season_book.season).days)
 }
 
 test "the grass is what grew, less what was eaten" {

@@ -6,26 +6,28 @@ import ./advice { Advice, is_rested }
 import ./book { Book, Entry, Pasture, has_distinct_names }
 import ./cattle { Class, Heads }
 import ./old_book { OldAccounts }
-import ./rain
+import ./rain { Rainfall }
 import ./ranch { Ranch }
 import ./stock { changes_stock, is_balanced }
 import ./written { is_free_ground, is_replayed }
 
 // Both books, at the end of the season's last day.
-pub type Comparison { book: Book, days: List<rain.Day>, old_book: OldAccounts, ranch: Ranch }
-  claim rain.is_every_day(@days, @book.season) and is_replayed(@ranch, @book, @days)
+pub type Comparison { book: Book, rainfall: Rainfall, old_book: OldAccounts, ranch: Ranch }
+  claim rain.is_every_day(@rainfall.days, @book.season)
+  claim is_replayed(@ranch, @book, @rainfall.days)
   claim has_distinct_names(@book.pastures) and is_balanced(@book, @ranch.herds.by_name)
 
 pub fn Comparison.new(
   take book: Book,
-  take days: List<rain.Day>,
+  take rainfall: Rainfall,
   take old_book: OldAccounts,
   take ranch: Ranch,
 ) -> Comparison {
-  proved require rain.is_every_day(days, book.season) and is_replayed(ranch, book, days)
+  proved require rain.is_every_day(rainfall.days, book.season)
+  proved require is_replayed(ranch, book, rainfall.days)
   proved require has_distinct_names(book.pastures) and is_balanced(book, ranch.herds.by_name)
 
-  Comparison { book, days, old_book, ranch }
+  Comparison { book, rainfall, old_book, ranch }
 }
 
 Comparison is Shown {
@@ -40,12 +42,25 @@ fn days_text(days: Int) -> Text { days.with_noun("day", "days") }
 
 fn Comparison.name_of(self, pasture: Size) -> Str { @book.pastures[pasture].name }
 
+// The day that "now" means in the rest of the report, and how far the rain's record goes.
+fn Comparison.as_of(self) -> Text {
+  reading: Text = if @rainfall.last_reading is some(date) {
+    "last rain reading {date}"
+  } else {
+    "no rain reading"
+  }
+
+  var line = "As of the end of {@book.season.last}; {reading}"
+  if @rainfall.readings_outside > 0 { line += "; {@rainfall.readings_outside} outside the season" }
+  line
+}
+
 fn Comparison.heading(self) -> Text {
   var cattle = Heads {}
   for _, herd in @ranch.herds.by_name { cattle = cattle.plus(herd.heads) }
-  rain_mm = book.Tenths.units(@days.sum(day => day.mm.units))
+  rain_mm = book.Tenths.units(@rainfall.days.sum(day => day.mm.units))
 
-  "Season {@book.season.first} to {@book.season.last}, with {rain_mm} mm of rain\n"
+  "Season {@book.season.first} to {@book.season.last}, with {rain_mm} mm of rain\n{@as_of()}\n"
     + if cattle.is_empty() { "No cattle\n" } else { "Cattle: {cattle}\n" }
 }
 
@@ -143,7 +158,7 @@ spec fn Comparison.is_safe_to_follow(self, text: Str) -> Bool {
     or ((any pasture in @book.pastures { text == "move to {pasture.name}" })
       and every at, pasture in @book.pastures {
         if text == "move to {pasture.name}" {
-          is_rested(@ranch, at) and is_free_ground(@book, @days, at)
+          is_rested(@ranch, at) and is_free_ground(@book, @rainfall.days, at)
         }
       })
 }
