@@ -12,19 +12,19 @@ Tajamar  2230  2230           0
 Tapera   1836  1836           0
 
 Rest, in days
-Pasture  Book  Grazed    Rested  Owed  Ready
-Bajo     old   light          0    30  in use
-         new   hard           0    60  in use
-Cañada   old   -             91     0  now
-         new   hard           6    54  2027-01-24
-Cerro    old   hard           0    80  in use
-         new   hard           0    80  in use
-Monte    old   hard          16    54  2027-01-24
-         new   moderate      31    22  2026-12-23
-Tajamar  old   moderate       0    45  in use
-         new   moderate       0    45  in use
-Tapera   old   -             63     0  now
-         new   -             63     0  now
+Pasture  Book  Grazed    kg/ha  Rested  Owed  Ready
+Bajo     old   light       221       0    30  in use
+         new   hard       1013       0    60  in use
+Cañada   old   -             0      91     0  now
+         new   hard        636       6    54  2027-01-24
+Cerro    old   hard       1265       0    80  in use
+         new   hard        947       0    80  in use
+Monte    old   hard        833      16    54  2027-01-24
+         new   moderate    582      31    22  2026-12-23
+Tajamar  old   moderate    454       0    45  in use
+         new   moderate    454       0    45  in use
+Tapera   old   -             0      63     0  now
+         new   -             0      63     0  now
 
 Next moves (follow the new book)
 Herd         Book  In       Cattle                         Next move

@@ -36,10 +36,10 @@ test "the example season" with scenarios {
 test "a pasture is ready on the day after the last that it's owed" with scenarios {
   with_tool(() => {
     lines = report_lines(small_ranch)
-    expect lines.has("C old - 20 1 2026-10-22") and lines.has("new - 20 1 2026-10-22")
+    expect lines.has("C old - 0 20 1 2026-10-22") and lines.has("new - 0 20 1 2026-10-22")
     expect lines.last() == "The old book missed nothing."
     expect report_lines("season 9999-12-31 to 9999-12-31\npasture A 1 ha 0 kg/ha rest 1 owed 2")
-      .has("new - 1 1 after 9999")
+      .has("new - 0 1 1 after 9999")
   })
 }
 
@@ -54,9 +54,9 @@ test "a ready date warns of an open gate to ground that's owed rest for longer" 
       2026-10-01 open C D
       """)
     expect lines.filter(line => line.starts_with("new ")) == [
-      "new - 20 2 2026-10-23, but open to C",
-      "new - 20 70 2026-12-30",
-      "new - 20 70 2026-12-30",
+      "new - 0 20 2 2026-10-23, but open to C",
+      "new - 0 20 70 2026-12-30",
+      "new - 0 20 70 2026-12-30",
     ]
   })
 }
@@ -64,7 +64,7 @@ test "a ready date warns of an open gate to ground that's owed rest for longer" 
 test "the old book's move is refused if cattle are grazing there through a gate" with scenarios {
   with_tool(() => {
     lines = report_lines("{small_ranch}\n2026-10-20 open A B")
-    expect lines.has("new light 0 30 in use, through a gate")
+    expect lines.has("new light 17 0 30 in use, through a gate")
     expect lines.has("Cria old A 30 cows B? NO: it's owed 30 days of rest")
     expect lines.has("new A 30 cows stay")
   })
@@ -73,7 +73,7 @@ test "the old book's move is refused if cattle are grazing there through a gate"
 test "the old book's move is refused if it leads to a pasture that's owed rest" with scenarios {
   with_tool(() => {
     lines = report_lines("{small_ranch}\n2026-10-20 open B C")
-    expect lines.has("new - 20 0 now, but open to C")
+    expect lines.has("new - 0 20 0 now, but open to C")
     expect lines.has("Cria old A 30 cows B? NO: it's open to C, which is owed rest")
     expect lines.has("new A 30 cows should move, but has nowhere to go")
   })
@@ -134,11 +134,11 @@ test "each book's rows show its own herds, in order of name" with scenarios {
       "B 1520 1517 -3",
       "",
       "Rest, in days",
-      "Pasture Book Grazed Rested Owed Ready",
-      "A old light 0 30 in use",
-      "new - 0 0 now",
-      "B old - 1 0 now",
-      "new light 0 30 in use",
+      "Pasture Book Grazed kg/ha Rested Owed Ready",
+      "A old light 2 0 30 in use",
+      "new - 0 0 0 now",
+      "B old - 0 1 0 now",
+      "new light 2 0 30 in use",
       "",
       "Next moves (follow the new book)",
       "Herd Book In Cattle Next move",
@@ -159,7 +159,7 @@ test "a single kilogram shows, as grazing and as a difference" with scenarios {
       herd Guacho in A 1 calf
       2026-10-01 open A B
       """)
-    expect lines.has("A 1516 1517 +1") and lines.has("new light 0 30 in use, through a gate")
+    expect lines.has("A 1516 1517 +1") and lines.has("new light 1 0 30 in use, through a gate")
   })
 }
 
@@ -221,11 +221,11 @@ test "the stock table adds up all five kinds of entry" with scenarios {
       Cerro    1607  1607           0
 
       Rest, in days
-      Pasture  Book  Grazed    Rested  Owed  Ready
-      Bajo     old   moderate       0    15  in use
-               new   moderate       0    15  in use
-      Cerro    old   light          0    10  in use
-               new   light          0    10  in use
+      Pasture  Book  Grazed    kg/ha  Rested  Owed  Ready
+      Bajo     old   moderate    584       0    15  in use
+               new   moderate    584       0    15  in use
+      Cerro    old   light       116       0    10  in use
+               new   light       116       0    10  in use
 
       Next moves (follow the new book)
       Herd     Book  In     Cattle                        Next move
@@ -266,11 +266,11 @@ test "a sale that's entered late ends a herd behind an open gate" with scenarios
       Cerro    1724  1680         -44
 
       Rest, in days
-      Pasture  Book  Grazed    Rested  Owed  Ready
-      Bajo     old   moderate       4    11  2026-11-01
-               new   -             14     0  now
-      Cerro    old   -             20     0  now
-               new   -             14     0  now
+      Pasture  Book  Grazed    kg/ha  Rested  Owed  Ready
+      Bajo     old   moderate    337       4    11  2026-11-01
+               new   -             0      14     0  now
+      Cerro    old   -             0      20     0  now
+               new   -             0      14     0  now
 
       Next moves (follow the new book)
       Herd  Book  In  Cattle  Next move
@@ -314,13 +314,13 @@ test "a herd's name is used again, and cattle pass through ground that's owed re
       Isla     2187  2187           0
 
       Rest, in days
-      Pasture  Book  Grazed  Rested  Owed  Ready
-      Bajo     old   light        6     4  2026-10-15
-               new   light        6     4  2026-10-15
-      Cerro    old   light        0    20  in use
-               new   light        0    20  in use
-      Isla     old   -            2     3  2026-10-14
-               new   -            2     3  2026-10-14
+      Pasture  Book  Grazed  kg/ha  Rested  Owed  Ready
+      Bajo     old   light       1       6     4  2026-10-15
+               new   light       1       6     4  2026-10-15
+      Cerro    old   light       6       0    20  in use
+               new   light       6       0    20  in use
+      Isla     old   -           0       2     3  2026-10-14
+               new   -           0       2     3  2026-10-14
 
       Next moves (follow the new book)
       Herd   Book  In     Cattle   Next move
@@ -365,11 +365,11 @@ test "the old book's stock has only the entries that it could follow" with scena
       Cerro    1598  1576         -22
 
       Rest, in days
-      Pasture  Book  Grazed  Rested  Owed  Ready
-      Bajo     old   light        0    10  in use
-               new   light        0    10  in use
-      Cerro    old   -           10     0  now
-               new   light        0    10  in use
+      Pasture  Book  Grazed  kg/ha  Rested  Owed  Ready
+      Bajo     old   light     158       0    10  in use
+               new   light     169       0    10  in use
+      Cerro    old   -           0      10     0  now
+               new   light      21       0    10  in use
 
       Next moves (follow the new book)
       Herd      Book  In     Cattle                         Next move
@@ -435,15 +435,15 @@ test "a herd goes where it prefers, and leaves the most feed to the next" with s
       Fondo    1900  1900           0
 
       Rest, in days
-      Pasture  Book  Grazed  Rested  Owed  Ready
-      Bajo     old   light        0    30  in use
-               new   light        0    30  in use
-      Cerro    old   light        0    30  in use
-               new   light        0    30  in use
-      Casa     old   -            5     0  now
-               new   -            5     0  now
-      Fondo    old   -            5     0  now
-               new   -            5     0  now
+      Pasture  Book  Grazed  kg/ha  Rested  Owed  Ready
+      Bajo     old   light     250       0    30  in use
+               new   light     250       0    30  in use
+      Cerro    old   light     270       0    30  in use
+               new   light     270       0    30  in use
+      Casa     old   -           0       5     0  now
+               new   -           0       5     0  now
+      Fondo    old   -           0       5     0  now
+               new   -           0       5     0  now
 
       Next moves (follow the new book)
       Herd      Book  In     Cattle     Next move
@@ -488,19 +488,19 @@ test "a preferred pasture that's too small is passed over" with scenarios {
       Fondo    1900  1900           0
 
       Rest, in days
-      Pasture  Book  Grazed  Rested  Owed  Ready
-      Bajo     old   light        0    30  in use
-               new   light        0    30  in use
-      Cerro    old   light        0    30  in use
-               new   light        0    30  in use
-      Piquete  old   -            5     0  now
-               new   -            5     0  now
-      Casa     old   -            5     0  now
-               new   -            5     0  now
-      Monte    old   -            5     0  now
-               new   -            5     0  now
-      Fondo    old   -            5     0  now
-               new   -            5     0  now
+      Pasture  Book  Grazed  kg/ha  Rested  Owed  Ready
+      Bajo     old   light     250       0    30  in use
+               new   light     250       0    30  in use
+      Cerro    old   light     270       0    30  in use
+               new   light     270       0    30  in use
+      Piquete  old   -           0       5     0  now
+               new   -           0       5     0  now
+      Casa     old   -           0       5     0  now
+               new   -           0       5     0  now
+      Monte    old   -           0       5     0  now
+               new   -           0       5     0  now
+      Fondo    old   -           0       5     0  now
+               new   -           0       5     0  now
 
       Next moves (follow the new book)
       Herd      Book  In     Cattle     Next move
@@ -549,21 +549,21 @@ test "a preference takes nothing from a hungrier herd, and moves none that would
       Fondo    1900  1900           0
 
       Rest, in days
-      Pasture  Book  Grazed  Rested  Owed  Ready
-      Bajo     old   light        0    30  in use
-               new   light        0    30  in use
-      Cerro    old   light        0    30  in use
-               new   light        0    30  in use
-      Tajamar  old   light        0    30  in use
-               new   light        0    30  in use
-      Casa     old   -            5     0  now
-               new   -            5     0  now
-      Monte    old   -            5     0  now
-               new   -            5     0  now
-      Isla     old   -            5     0  now
-               new   -            5     0  now
-      Fondo    old   -            5     0  now
-               new   -            5     0  now
+      Pasture  Book  Grazed  kg/ha  Rested  Owed  Ready
+      Bajo     old   light     250       0    30  in use
+               new   light     250       0    30  in use
+      Cerro    old   light     270       0    30  in use
+               new   light     270       0    30  in use
+      Tajamar  old   light      15       0    30  in use
+               new   light      15       0    30  in use
+      Casa     old   -           0       5     0  now
+               new   -           0       5     0  now
+      Monte    old   -           0       5     0  now
+               new   -           0       5     0  now
+      Isla     old   -           0       5     0  now
+               new   -           0       5     0  now
+      Fondo    old   -           0       5     0  now
+               new   -           0       5     0  now
 
       Next moves (follow the new book)
       Herd      Book  In       Cattle     Next move
@@ -611,19 +611,19 @@ test "only the new book follows a preference through an open gate" with scenario
       Fondo    1900  1900           0
 
       Rest, in days
-      Pasture  Book  Grazed  Rested  Owed  Ready
-      Bajo     old   light        0    30  in use
-               new   light        0    30  in use
-      Cerro    old   light        0    30  in use
-               new   light        0    30  in use
-      Casa     old   -            5     0  now
-               new   -            5     0  now
-      Isla     old   -            5     0  now
-               new   -            5     0  now
-      Monte    old   -            5     0  now
-               new   -            5     0  now
-      Fondo    old   -            5     0  now
-               new   -            5     0  now
+      Pasture  Book  Grazed  kg/ha  Rested  Owed  Ready
+      Bajo     old   light     250       0    30  in use
+               new   light     250       0    30  in use
+      Cerro    old   light     270       0    30  in use
+               new   light     270       0    30  in use
+      Casa     old   -           0       5     0  now
+               new   -           0       5     0  now
+      Isla     old   -           0       5     0  now
+               new   -           0       5     0  now
+      Monte    old   -           0       5     0  now
+               new   -           0       5     0  now
+      Fondo    old   -           0       5     0  now
+               new   -           0       5     0  now
 
       Next moves (follow the new book)
       Herd      Book  In     Cattle     Next move
@@ -681,19 +681,19 @@ test "a preference goes with the name, wherever its line is" with scenarios {
       Fondo    1900  1900           0
 
       Rest, in days
-      Pasture  Book  Grazed    Rested  Owed  Ready
-      Bajo     old   moderate       0    45  in use
-               new   moderate       0    45  in use
-      Cerro    old   light          1    29  2026-11-04
-               new   light          1    29  2026-11-04
-      Casa     old   -              5     0  now
-               new   -              5     0  now
-      Monte    old   -              5     0  now
-               new   -              5     0  now
-      Isla     old   -              5     0  now
-               new   -              5     0  now
-      Fondo    old   -              5     0  now
-               new   -              5     0  now
+      Pasture  Book  Grazed    kg/ha  Rested  Owed  Ready
+      Bajo     old   moderate    345       0    45  in use
+               new   moderate    345       0    45  in use
+      Cerro    old   light        72       1    29  2026-11-04
+               new   light        72       1    29  2026-11-04
+      Casa     old   -             0       5     0  now
+               new   -             0       5     0  now
+      Monte    old   -             0       5     0  now
+               new   -             0       5     0  now
+      Isla     old   -             0       5     0  now
+               new   -             0       5     0  now
+      Fondo    old   -             0       5     0  now
+               new   -             0       5     0  now
 
       Next moves (follow the new book)
       Herd         Book  In    Cattle      Next move
@@ -891,11 +891,11 @@ test "a drought is reported if a 0 follows every thirty days without a reading" 
       Cerro    1485  1485           0
 
       Rest, in days
-      Pasture  Book  Grazed  Rested  Owed  Ready
-      Bajo     old   hard         0    60  in use
-               new   hard         0    60  in use
-      Cerro    old   -           92     0  now
-               new   -           92     0  now
+      Pasture  Book  Grazed  kg/ha  Rested  Owed  Ready
+      Bajo     old   hard      817       0    60  in use
+               new   hard      817       0    60  in use
+      Cerro    old   -           0      92     0  now
+               new   -           0      92     0  now
 
       Next moves (follow the new book)
       Herd  Book  In    Cattle   Next move
@@ -923,11 +923,11 @@ test "a rain file with only its heading will do for thirty days" with scenarios 
       Cerro    1419  1419           0
 
       Rest, in days
-      Pasture  Book  Grazed  Rested  Owed  Ready
-      Bajo     old   light        0    30  in use
-               new   light        0    30  in use
-      Cerro    old   -           30     0  now
-               new   -           30     0  now
+      Pasture  Book  Grazed  kg/ha  Rested  Owed  Ready
+      Bajo     old   light     266       0    30  in use
+               new   light     266       0    30  in use
+      Cerro    old   -           0      30     0  now
+               new   -           0      30     0  now
 
       Next moves (follow the new book)
       Herd  Book  In    Cattle   Next move

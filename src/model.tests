@@ -457,7 +457,7 @@ test "cattle put in on a ready date find rested ground, or the report warns of t
 
   rows = printed.lines().filter(line => line.trim().starts_with("new "))
   for field in Field.all {
-    ready = rows[Int(field)].words().list()[4..].join(" ")
+    ready = rows[Int(field)].words().list()[5..].join(" ")
     ground = season.model.walk_from(field)
     if first_rested_day(season, [field]) is some(own_day) {
       last_day = first_rested_day(season, ground)

@@ -111,7 +111,8 @@ fn Comparison.grass(self) -> Text {
 
 fn rest_cells(pasture: Pasture, account: Account) -> List<Text> {
   grazing = if account.grazed_kg == 0 { "-" } else { account.grazing(pasture).name }
-  [grazing, "{account.rested_days}", "{account.owed_days}"]
+  kg_per_ha = per_ha(pasture.hectares, account.grazed_kg)
+  [grazing, "{kg_per_ha}", "{account.rested_days}", "{account.owed_days}"]
 }
 
 // The first day on which cattle may go in, if the pasture is left alone till then.
@@ -140,7 +141,7 @@ fn Comparison.new_readiness(self, at: Size) -> Text {
 }
 
 fn Comparison.rest(self) -> Text {
-  var rows: List<List<Text>> = [["Pasture", "Book", "Grazed", "Rested", "Owed", "Ready"]]
+  var rows: List<List<Text>> = [["Pasture", "Book", "Grazed", "kg/ha", "Rested", "Owed", "Ready"]]
   for at, pasture in @book.pastures {
     rows.push(
       [pasture.name, "old"] + rest_cells(pasture, @old_book.accounts[at]) + [@old_readiness(at)]
@@ -148,7 +149,7 @@ fn Comparison.rest(self) -> Text {
     rows.push(["", "new"] + rest_cells(pasture, @ranch.accounts[at]) + [@new_readiness(at)])
   }
 
-  "Rest, in days\n" + format_table(rows, [:left, :left, :left, :right, :right])
+  "Rest, in days\n" + format_table(rows, [:left, :left, :left, :right, :right, :right])
 }
 
 // If the text is a "move to", the one pasture that it names is owed no rest, and nor is any that's

@@ -70,7 +70,7 @@ grep -qx 'Cattle: 20,000 cows, 10,000 calves' out
 
 "$PROGRAM" extreme rain > out
 grep -qx 'Cattle: 1,000,000,000 cows, 1,000,000,000 bulls' out
-grep -Eq '^ +new +hard +0 +2000 +in use, through a gate$' out
+grep -Eq '^ +new +hard +80365997 +0 +2000 +in use, through a gate$' out
 
 "$PROGRAM" trading rain | tr -s ' ' > out
 grep -qx 'Cattle: 1 cow, 36,530,000,000 bulls' out
