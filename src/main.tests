@@ -1015,3 +1015,41 @@ test "every report gives its last day, its last reading, and how many it left ou
     }
   })
 }
+
+test "a new book remembers the grazing that it's opened with" with scenarios {
+  with_tool(() => {
+    book_text = """
+      season 2026-10-01 to 2026-11-30
+      pasture Bajo 100 ha 2136 kg/ha rest 30 owed 45 grazed 500
+      pasture Casa 100 ha 2613 kg/ha rest 30
+      herd Cria in Bajo 250 cows
+      2026-10-12 move Cria to Casa
+      """
+    expected = """
+      Season 2026-10-01 to 2026-11-30, with 130.0 mm of rain
+      As of the end of 2026-11-30; last rain reading 2026-11-10
+      Cattle: 250 cows
+
+      Grass, in kg of dry matter a hectare
+      Pasture   Old   New  Difference
+      Bajo     2615  2615           0
+      Casa     1986  1986           0
+
+      Rest, in days
+      Pasture  Book  Grazed  kg/ha  Rested  Owed  Ready
+      Bajo     old   hard      775      49    11  2026-12-12
+               new   hard      775      49    11  2026-12-12
+      Casa     old   hard     1250       0    60  in use
+               new   hard     1250       0    60  in use
+
+      Next moves (follow the new book)
+      Herd  Book  In    Cattle    Next move
+      Cria  old   Casa  250 cows  should move, but has nowhere to go
+            new   Casa  250 cows  should move, but has nowhere to go
+
+      The old book missed nothing.
+      """
+    rain_text = "date,mm\n2026-10-01,40\n2026-10-20,50\n2026-11-10,40\n"
+    expect compare(book_text, rain_text) == CommandResult { stdout: "{expected}\n" }
+  })
+}
