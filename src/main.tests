@@ -1053,3 +1053,57 @@ test "a new book remembers the grazing that it's opened with" with scenarios {
     expect compare(book_text, rain_text) == CommandResult { stdout: "{expected}\n" }
   })
 }
+
+// A cow's 10 kg is a whole number of kg a hectare in each, so the report rounds nothing away.
+const paddocks: List<(Text, Text)> = [("A", "0.5"), ("B", "2.5"), ("C", "10")]
+
+type Paddock = Int where 0 <= it <= 2
+type Cows = Int where 1 <= it <= 60
+type Nights = List<Paddock> where 1 <= it.size <= 8  // where the herd ends each day
+
+fn october(day: Int) -> Text { "2026-10-{day.zero_pad(2)}" }
+
+// Replays the nights from `first_day` on. Returns the words of the rest table from Grazed on, in
+// the old book's row and then the new one's, for each paddock.
+fn rest_rows(
+  first_day: Int,
+  carried: [Text],
+  cows: Cows,
+  start: Paddock,
+  nights: [Paddock],
+) -> List<List<Text>> {
+  var text = "season {october(first_day)} to {october(first_day + nights.size - 1)}\n"
+  for at, (name, area) in paddocks {
+    text += "pasture {name} {area} ha 1500 kg/ha rest 3 {carried[at]}\n"
+  }
+
+  text += "herd Cria in {paddocks[start].0} {cows} cows\n"
+  for at, night in nights {
+    text += "{october(first_day + at)} move Cria to {paddocks[night].0}\n"
+  }
+
+  lines = report_lines(text)
+  title = lines.find("Rest, in days") else panic("the book was refused")
+  lines[title + 2..title + 8].map(line => {
+    words = line.words().map(word => "{word}")
+    copy words[if words[0] == "new" { 1 } else { 2 }..]
+  })
+}
+
+test "a book that's opened from the last report ends as one long book would" (
+  cows: Cows,
+  earlier: Nights,
+  later: Nights,
+) with scenarios {
+  with_tool(() => {
+    whole = rest_rows(1, ["", "", ""], cows, 0, earlier + later)
+    first = rest_rows(1, ["", "", ""], cows, 0, earlier)
+    carried = [first[1], first[3], first[5]].map(row => "owed {row[3]} grazed {row[1]}")
+    second = rest_rows(1 + earlier.size, carried, cows, earlier[earlier.size - 1], later)
+
+    // Only Rested starts again.
+    for at, row in second {
+      expect row[..2] == whole[at][..2] and row[3..] == whole[at][3..]
+    }
+  })
+}

@@ -11,12 +11,13 @@ import ./ranch { Ranch }
 import ./replay
 import ./report { Comparison }
 
-table Field | hectares: Int | kg_per_ha: Int | rest: Int | owed: Int {
-  alto      | 2             | 1500           | 3         | 0
-  bajo      | 5             | 900            | 2         | 6
-  cerro     | 1             | 0              | 1         | 0
-  delta     | 9             | 2500           | 4         | 2
-  estero    | 4             | 1700           | 2         | 0
+table Field | hectares: Int | kg_per_ha: Int | rest: Int | owed: Int | grazed: Int {
+  alto      | 2             | 1500           | 3         | 0         | 0
+  bajo      | 5             | 900            | 2         | 6         | 0
+  cerro     | 1             | 0              | 1         | 0         | 0
+  delta     | 9             | 2500           | 4         | 2         | 580
+  estero    | 4             | 1700           | 2         | 0         | 0
+  fondo     | 3             | 1200           | 7         | 9         | 290
 }
 
 type Name = red | black | white
@@ -287,8 +288,13 @@ fn modeled(steps: [Step], last_wait: Few) -> Outcome {
   last = first.plus_days(steps.sum(step => step.wait) + last_wait) else panic("that's soon")
   var text = "season {first} to {last}\n", accounts = List<Account>()
   for it in Field.all {
-    text += "pasture {it.name} {it.hectares} ha {it.kg_per_ha} kg/ha rest {it.rest} owed {it.owed}\n"
-    accounts.push(Account { grass_kg: it.hectares * it.kg_per_ha, owed_days: it.owed })
+    text += "pasture {it.name} {it.hectares} ha {it.kg_per_ha} kg/ha rest {it.rest}"
+    text += " owed {it.owed} grazed {it.grazed}\n"
+    accounts.push(Account {
+      grass_kg: it.hectares * it.kg_per_ha,
+      grazed_kg: it.hectares * it.grazed,
+      owed_days: it.owed,
+    })
   }
 
   text += "herd red in alto 12 cows 8 calves\nherd black in cerro 5 cows\n"
