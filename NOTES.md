@@ -23,6 +23,8 @@
     after that day.
 11. A preference changes nothing but the "Next move" column, and never moves a herd that would have
     stayed. A book with no `prefer` line gives the report that it always did.
+12. Grazing that's carried over counts just like this season's. A pasture without `grazed` opens
+    with none.
 
 ## Other rules
 - A day goes: its entries, in the order of their lines; then growth; then grazing, where the cattle

@@ -33,6 +33,7 @@ word, a pasture is listed before it's used, and `#` starts a comment.
     season 2026-09-01 to 2026-11-30
     pasture Bajo 90 ha 1500 kg/ha rest 30             # days of rest after light grazing
     pasture Cerro 42.5 ha 1000 kg/ha rest 40 owed 15  # still owed from last season
+    pasture Casa 60 ha 900 kg/ha rest 30 owed 45 grazed 500  # and last season's grazing
     herd Cria in Bajo 180 cows 110 calves             # also bulls, steers and heifers
 
     2026-09-25 split Destete from Cria 110 calves
@@ -123,6 +124,30 @@ many readings are outside it, if any are. Those grow no grass, and may have a mi
   enough for a week.
 
 NOTES.md has the finer rules.
+
+## Opening a book from the last report
+Begin the season on the day after the last one ended, and copy the new book's figures:
+
+| From the report | To the next book |
+|-|-|
+| The grass table's New | the pasture's `kg/ha` |
+| The rest table's Owed | its `owed` |
+| The rest table's kg/ha | its `grazed` |
+| In and Cattle, under "Next moves" | the `herd` line |
+
+`grazed` is the kg a hectare grazed since the pasture's last finished rest. It's a whole number from
+0 to 1000000, and comes only after `owed`. With `owed 0` it has to be 0. Both books start from that
+times the area, rounded up to whole kg, and it counts just like this season's grazing. It takes no
+grass away, and adds to the rest owed only when cattle next graze there.
+
+These aren't carried over:
+- **Open gates.** All start closed, so enter an `open` on the first day for each that's still open.
+- **Preferences.** Copy the `prefer` lines of the herds that are left.
+- **The water in the soil.** Every book starts with 60 mm, even after a drought or a flood. So two
+  books can grow more or less grass than one long one, and that can change a move.
+- **Days rested.** Rested counts from 0 again, though Owed already allows for those days.
+- **Fractions.** The report rounds both kg/ha figures down.
+- **The old book's own figures.** Both books open with the ones that you write.
 
 ## The stock table
 The report's `Cattle:` line is the closing count. If the book has any birth, purchase, sale, death

@@ -24,9 +24,11 @@ pub data Account {
 pub fn kg_on(hectares: Hectares, kg_per_ha: Size) -> Size { kg_per_ha * hectares.units / 10 }
 pub fn per_ha(hectares: Hectares, kg: Size) -> Size { kg * 10 / hectares.units }
 
+// Grazing is rounded up, so that a figure that's copied from book to book doesn't shrink.
 pub fn Account.opening(pasture: Pasture) -> Account {
   Account {
     grass_kg: kg_on(pasture.hectares, pasture.opening_kg_per_ha),
+    grazed_kg: (pasture.opening_grazed_kg_per_ha * pasture.hectares.units).ceil_div(10),
     owed_days: pasture.opening_owed_days,
   }
 }

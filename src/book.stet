@@ -8,6 +8,7 @@ import ./herds { Herd, none_is_empty }
 pub type Tenths = Decimal(1)
 pub type Hectares = Tenths where 0.1 <= it <= 1_000_000
 const max_kg_per_ha = 50_000
+const max_grazed_kg_per_ha = 1_000_000
 const max_head = 10_000_000
 pub const max_rest_days = 1000
 
@@ -15,8 +16,9 @@ pub data Pasture {
   name: Text,
   hectares: Hectares,
   opening_kg_per_ha: Size,
-  rest_days: Size,          // the rest that it needs after light grazing
-  opening_owed_days: Size,  // the rest that it's still owed from last season
+  rest_days: Size,                     // the rest that it needs after light grazing
+  opening_owed_days: Size,             // the rest that it's still owed from last season
+  opening_grazed_kg_per_ha: Size = 0,  // what was grazed then, since its last finished rest
 } where rest_days >= 1 and not name.has(' ')
 
 // Herds go by name, since they come and go. Pastures go by their position in the book.
@@ -195,22 +197,35 @@ fn parse_hectares(word: Str) -> Hectares? {
 }
 
 fn parse_pasture(words: [Str]) -> Pasture {
-  form = "expected `pasture NAME AREA ha GRASS kg/ha rest DAYS`, and perhaps `owed DAYS`"
+  form = "expected `pasture NAME AREA ha GRASS kg/ha rest DAYS`, "
+    + "and perhaps `owed DAYS` or `owed DAYS grazed KG`"
   [name, area, "ha", grass, "kg/ha", "rest", rest, ..] = words else fail mistake(form)
   hectares = parse_hectares(area) else fail mistake(
     "an area has to be from 0.1 to 1000000, with at most one decimal, but is {area}"
   )
 
+  opening_kg_per_ha = parse_number(grass, "the grass", 0, max_kg_per_ha)
+  rest_days = parse_number(rest, "the rest", 1, max_rest_days)
+  (owed, grazed) = match words[7..] {
+    [] => ("0", "0")
+    ["owed", days] => (days, "0")
+    ["owed", days, "grazed", kg] => (days, kg)
+    else => fail mistake(form)
+  }
+
+  opening_owed_days = parse_number(owed, "the rest owed", 0, max_rest_days)
+  opening_grazed_kg_per_ha = parse_number(grazed, "the grazing", 0, max_grazed_kg_per_ha)
+  if opening_owed_days == 0 and opening_grazed_kg_per_ha > 0 {
+    fail mistake("a pasture that's owed no rest has no grazing to carry over")
+  }
+
   Pasture {
     name,
     hectares,
-    opening_kg_per_ha: parse_number(grass, "the grass", 0, max_kg_per_ha),
-    rest_days: parse_number(rest, "the rest", 1, max_rest_days),
-    opening_owed_days: match words[7..] {
-      [] => 0
-      ["owed", days] => parse_number(days, "the rest owed", 0, max_rest_days)
-      else => fail mistake(form)
-    },
+    opening_kg_per_ha,
+    rest_days,
+    opening_owed_days,
+    opening_grazed_kg_per_ha,
   }
 }
 

@@ -175,7 +175,7 @@ test refusal {
   "pasture Alto 1.25 ha 1 kg/ha rest 1"             => "an area has to be from 0.1 to 1000000, with at most one decimal, but is 1.25"
   "pasture Alto 1 ha 1.400 kg/ha rest 1"            => "the grass has to be a whole number from 0 to 50000, but is 1.400"
   "pasture Alto 1 ha 1 kg/ha rest 0"                => "the rest has to be a whole number from 1 to 1000, but is 0"
-  "pasture Alto 1 ha 1 kg/ha rest 1 owed"           => "expected `pasture NAME AREA ha GRASS kg/ha rest DAYS`, and perhaps `owed DAYS`"
+  "pasture Alto 1 ha 1 kg/ha rest 1 owed"           => "expected `pasture NAME AREA ha GRASS kg/ha rest DAYS`, and perhaps `owed DAYS` or `owed DAYS grazed KG`"
   "herd Cria in Bajo 1 cow"                         => "there's already a herd named Cria"
   "herd Lote Bajo 1 cow"                            => "expected `herd NAME in PASTURE COUNTS`"
   "herd Lote in Alto 1 cow"                         => "no pasture named Alto is listed above this line"
@@ -230,6 +230,7 @@ test "a number with its thousands marked is refused" (thousands: Thousands, digi
     "pasture Alto 1 ha N kg/ha rest 1",
     "pasture Alto 1 ha 1 kg/ha rest N",
     "pasture Alto 1 ha 1 kg/ha rest 1 owed N",
+    "pasture Alto 1 ha 1 kg/ha rest 1 owed 1 grazed N",
     "herd Lote in Bajo N cows",
     "2026-09-09 split Lote from Cria N cows",
     "2026-09-09 reclass Cria N heifers as cows",
@@ -264,4 +265,26 @@ test "however its lines end, a book is read whole or refused" (commented: [Bool;
   } else {
     expect parse(text) fails BookError { .. }
   }
+}
+
+// The grazing that's read from a pasture's line with this ending, or else the refusal.
+fn grazing_in(ending: Str) -> Text {
+  book = parse("{opening}\npasture Alto 1 ha 1 kg/ha rest 1 {ending}") catch e { return e.message }
+  "{book.pastures[2].opening_grazed_kg_per_ha}"
+}
+
+test grazing_in {
+  ""                      => "0"
+  "owed 45"               => "0"
+  "owed 45 grazed 500"    => "500"
+  "owed 1 grazed 1000000" => "1000000"
+  "owed 1 grazed 1000001" => "the grazing has to be a whole number from 0 to 1000000, but is 1000001"
+  "owed 1 grazed -1"      => "the grazing has to be a whole number from 0 to 1000000, but is -1"
+  "owed 0 grazed 0"       => "0"
+  "owed 0 grazed 1"       => "a pasture that's owed no rest has no grazing to carry over"
+}
+
+test "grazed comes only after owed, and ends the line" {
+  ending = each("grazed 0", "grazed 5 owed 9", "owed 9 grazed", "owed 9 grazed 5 kg/ha")
+  expect grazing_in(ending).starts_with("expected `pasture NAME")
 }

@@ -1107,3 +1107,61 @@ test "a book that's opened from the last report ends as one long book would" (
     }
   })
 }
+
+test "grazing that's carried over makes a move due, until a rest clears it" with scenarios {
+  with_tool(() => {
+    book_text = """
+      season 2026-10-01 to 2026-10-02
+      pasture Bajo 100 ha 1925 kg/ha rest 30 owed 60 grazed 750
+      pasture Casa 100 ha 1719 kg/ha rest 30 owed 2 grazed 900
+      pasture Cerro 42.5 ha 1500 kg/ha rest 30 owed 10 grazed 601
+      pasture Monte 20 ha 1500 kg/ha rest 30 owed 0 grazed 0
+      herd Cria in Bajo 250 cows
+      """
+    expected = """
+      Season 2026-10-01 to 2026-10-02, with 0.0 mm of rain
+      As of the end of 2026-10-02; no rain reading
+      Cattle: 250 cows
+
+      Grass, in kg of dry matter a hectare
+      Pasture   Old   New  Difference
+      Bajo     1915  1915           0
+      Casa     1759  1759           0
+      Cerro    1540  1540           0
+      Monte    1540  1540           0
+
+      Rest, in days
+      Pasture  Book  Grazed  kg/ha  Rested  Owed  Ready
+      Bajo     old   hard      800       0    60  in use
+               new   hard      800       0    60  in use
+      Casa     old   -           0       2     0  now
+               new   -           0       2     0  now
+      Cerro    old   hard      601       2     8  2026-10-11
+               new   hard      601       2     8  2026-10-11
+      Monte    old   -           0       2     0  now
+               new   -           0       2     0  now
+
+      Next moves (follow the new book)
+      Herd  Book  In    Cattle    Next move
+      Cria  old   Bajo  250 cows  move to Casa
+            new   Bajo  250 cows  move to Casa
+
+      The old book missed nothing.
+      """
+    rain_text = "date,mm\n"
+    expect compare(book_text, rain_text) == CommandResult { stdout: "{expected}\n" }
+  })
+}
+
+test "grazing can't be carried over with no rest owed" with scenarios {
+  with_tool(() => {
+    book_text = """
+      season 2026-10-01 to 2026-10-02
+      pasture Bajo 100 ha 1925 kg/ha rest 30 owed 60 grazed 1000000
+      pasture Casa 100 ha 1719 kg/ha rest 30 owed 0 grazed 1
+      herd Cria in Bajo 250 cows
+      """
+    expect compare(book_text)
+      == refused(1, "book: line 3: a pasture that's owed no rest has no grazing to carry over")
+  })
+}

@@ -1,4 +1,5 @@
 """The Python side of old_book.stet. It only converts values, and ranch_book does the work."""
+import math
 from collections import Counter, defaultdict
 
 import ranch_book
@@ -20,7 +21,11 @@ class Soil:
 def opening(book):
     pastures = [
         ranch_book.Pasture(
-            each.hectares, int(each.opening_kg_per_ha * each.hectares), each.rest_days, each.opening_owed_days
+            each.hectares,
+            grass_kg=int(each.opening_kg_per_ha * each.hectares),
+            rest_days=each.rest_days,
+            owed_days=each.opening_owed_days,
+            grazed_kg=math.ceil(each.opening_grazed_kg_per_ha * each.hectares),
         )
         for each in book.pastures
     ]

@@ -243,3 +243,21 @@ test "the two books agree on ties, between pastures and between herds" {
   )
   expect recommended.get("Baya") == :move(1) and recommended.get("Zaina") == :move(2)
 }
+
+// In floating point, 100 times 1.1 is a little over 110.
+test "both books round the opening grazing up, exactly, and take no grass or rest for it" {
+  (area, kg_per_ha, grazed_kg) = each(
+    ("0.1", 1, 1),
+    ("1.1", 100, 110),
+    ("42.5", 601, 25_543),
+    ("999999.9", 999_999, 999_998_900_001),
+  )
+  season_book = book.parse(
+    "season 2026-10-01 to 2026-10-01\npasture A {area} ha 4000 kg/ha rest 30 owed 2 grazed {kg_per_ha}"
+  )
+  days = rain.parse("date,mm", season_book.season).days
+  grass_kg = 400 * season_book.pastures[0].hectares.units  // It's too tall to grow.
+  expected = Account { grass_kg, grazed_kg, rested_days: 1, owed_days: 1 }
+  expect OldBook.replay_season(season_book, days).accounts == [expected]
+  expect replay.replay(season_book, days).accounts == [expected]
+}

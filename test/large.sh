@@ -34,7 +34,7 @@ with open("large", "w") as book:
 
 with open("extreme", "w") as book:
     print(f"season {first} to {dates[-1]}", file=book)
-    print("pasture vast 1000000 ha 50000 kg/ha rest 1000 owed 1000", file=book)
+    print("pasture vast 1000000 ha 50000 kg/ha rest 1000 owed 1000 grazed 1000000", file=book)
     print("pasture tiny 0.1 ha 0 kg/ha rest 1000", file=book)
     for at in range(100):
         print(f"herd h{at} in tiny 10000000 cows 10000000 bulls", file=book)
@@ -70,7 +70,7 @@ grep -qx 'Cattle: 20,000 cows, 10,000 calves' out
 
 "$PROGRAM" extreme rain > out
 grep -qx 'Cattle: 1,000,000,000 cows, 1,000,000,000 bulls' out
-grep -Eq '^ +new +hard +80365997 +0 +2000 +in use, through a gate$' out
+grep -Eq '^ +new +hard +81365997 +0 +2000 +in use, through a gate$' out
 
 "$PROGRAM" trading rain | tr -s ' ' > out
 grep -qx 'Cattle: 1 cow, 36,530,000,000 bulls' out
