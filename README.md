@@ -163,6 +163,31 @@ It has a row for each class with any figure above 0. Opening is what the `herd` 
 is what the new book's herds hold at the end, and Old book is what the old one's hold. The other
 columns add up the entries, however late they were written.
 
+## Lines to check
+A day's entries count in the order of their lines, whenever they were entered. So write a late entry
+where it belongs among its day's lines. At the foot of the book, it comes last in its day.
+
+A late entry may overrule a move, or repeat what's already written. The book can't tell, so it counts
+both lines, and ends the report with:
+
+    Check these lines
+    line 7: counted after the same day's move on line 6
+    line 9: repeats line 8, and both are counted
+
+An entry is listed if it was entered after its date, and a line above it with the same date:
+- moves the same herd, where this is a move; or
+- is the same birth, purchase (with or without `in`), sale, death or change of class. That's the same
+  herd, counts and classes, however they're spelled or ordered.
+
+The nearest such line is named. Herds go by name. With nothing to list, there's no such section.
+
+The check misses:
+- a repeat under another date or another herd's name, with other counts, spread over several lines,
+  or as another kind of entry, such as a death that was first written as a sale;
+- a lower line that isn't marked as entered late, even if the one above it is; and
+- any other entry that's out of order in its day, such as a late move below the herd's split or mix,
+  or below a gate's opening or closing.
+
 ## What's proved, and what's tested
 The proofs start from the two files as they were read, and are about runs that finish. They stop
 before the report is printed, so that each figure and move is shown rightly, in its own row, is only

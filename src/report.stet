@@ -5,6 +5,7 @@ import ./accounts { Account, per_ha }
 import ./advice { Advice, is_rested }
 import ./book { Book, Entry, Pasture, has_distinct_names }
 import ./cattle { Class, Heads }
+import ./doubts
 import ./old_book { OldAccounts }
 import ./rain { Rainfall }
 import ./ranch { Ranch }
@@ -34,7 +35,9 @@ Comparison is Shown {
   fn text(self) -> Text {
     var sections: List<Text> = [@heading()]
     if @book.entries.any(entry => changes_stock(entry.action)) { sections.push(@stock_table()) }
-    (sections + [@grass(), @rest(), @next_moves(), @missed()]).join("\n")
+    sections += [@grass(), @rest(), @next_moves(), @missed()]
+    if @lines_to_check() is some(section) { sections.push(section) }
+    sections.join("\n")
   }
 }
 
@@ -257,4 +260,21 @@ fn Comparison.missed(self) -> Text {
 
   if rows.is_empty() { return "The old book missed nothing.\n" }
   "What the old book missed\n" + format_table(rows, [])
+}
+
+fn Comparison.lines_to_check(self) -> Text? {
+  var lines = ""
+  for at, rival in doubts.rivals(@book.entries) {
+    rival_at = rival else continue
+    late = @book.entries[at]
+    above = @book.entries[rival_at]
+    lines += if late.action is :move(_, _) {
+      "line {late.line}: counted after the same day's move on line {above.line}\n"
+    } else {
+      "line {late.line}: repeats line {above.line}, and both are counted\n"
+    }
+  }
+
+  if lines.is_empty() { return none }
+  "Check these lines\n{lines}"
 }

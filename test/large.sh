@@ -63,6 +63,18 @@ with open("choosy", "w") as book:
     for at in range(500):
         print(f"herd h{at} in bare {600 - at} cows", file=book)
         print(f"prefer h{at} bare", *(f"p{choice}" for choice in range(500)), file=book)
+
+# One day has 100,000 different purchases, and then each of them again, entered late.
+with open("doubled", "w") as book:
+    print(f"season {first} to {first}", file=book)
+    print("pasture vast 1000000 ha 50000 kg/ha rest 1000", file=book)
+    print("herd home in vast 1 cow", file=book)
+    for entered in dates[:2]:
+        for count in range(1, 100_001):
+            print(f"{first} bought home {count} cows entered {entered}", file=book)
+
+with open("daily_rain", "w") as rain:
+    print("date,mm", *(f"{date},1" for date in dates), sep="\n", file=rain)
 PYTHON
 
 "$PROGRAM" large rain > out
@@ -81,3 +93,8 @@ grep -q '^total 1 .* 36530000001 36530000001$' out
 "$PROGRAM" choosy rain | tr -s ' ' > out
 test "$(grep -Ecx 'h([0-9]+) old bare [0-9]+ cows move to p\1' out)" = 500
 awk '$2 == "old" { old = $NF } $1 == "new" && /move to/ && $NF == old' out | wc -l | grep -qx 500
+
+"$PROGRAM" doubled daily_rain > out
+grep -qx 'As of the end of 2020-01-01; last rain reading 2020-01-01; 3652 outside the season' out
+test "$(grep -c 'both are counted$' out)" = 100000
+tail -n 1 out | grep -qx 'line 200003: repeats line 100003, and both are counted'
