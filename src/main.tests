@@ -1296,3 +1296,53 @@ test "a report ends with just the late lines that may overrule or double another
     }
   })
 }
+
+test "ditto marks don't swallow a reading" with scenarios {
+  with_tool(() => {
+    rain_text = """
+      date,mm,by
+      2026-12-01,0,Juan
+      2026-12-05,0,"
+      2026-12-08,80,"
+      2026-12-20,60,Ana
+      """
+    expect compare(december_book, rain_text) == refused(1, "rain: a quote isn't closed, on line 3")
+  })
+}
+
+test "the rain may have other columns, and quoted cells" with scenarios {
+  with_tool(() => {
+    expected = """
+      Season 2026-12-01 to 2026-12-31, with 60.0 mm of rain
+      As of the end of 2026-12-31; last rain reading 2026-12-20; 2 outside the season
+      Cattle: 150 cows
+
+      Grass, in kg of dry matter a hectare
+      Pasture   Old   New  Difference
+      Bajo      730   730           0
+      Casa     1876  1876           0
+
+      Rest, in days
+      Pasture  Book  Grazed    kg/ha  Rested  Owed  Ready
+      Bajo     old   moderate    465       0    45  in use
+               new   moderate    465       0    45  in use
+      Casa     old   -             0      31     0  now
+               new   -             0      31     0  now
+
+      Next moves (follow the new book)
+      Herd  Book  In    Cattle    Next move
+      Cria  old   Bajo  150 cows  move to Casa
+            new   Bajo  150 cows  move to Casa
+
+      The old book missed nothing.
+      """
+    rain_text = """
+      date,mm,by
+      2026-12-20,60,"Ana, at the ""new"" gauge"
+      2025-12-08,80,
+      2027-01-02,5,Juan
+      2026-12-01,0,Juan
+      """
+    expect compare(december_book, rain_text) == CommandResult { stdout: "{expected}\n" }
+  })
+}
