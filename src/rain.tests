@@ -106,3 +106,52 @@ test "a record is refused just when the model says, and is otherwise taken as it
           else Day { date: day, mm: 0 })
   }
 }
+
+// What a last column may hold. A note that isn't sound leaves a quote open or breaks its line.
+table Note       | text: Str              | is_sound: Bool {
+  empty          | ""                     | true
+  name           | "Juan"                 | true
+  quoted         | `"Ana, at the gauge"`  | true
+  quoted_nothing | `""`                   | true
+  quoted_ditto   | `""""`                 | true
+  ditto          | `"`                    | false
+  opened         | `"Ana`                 | false
+  closed         | `Ana"`                 | false
+  still_open     | `"Ana""`               | false
+  quoted_return  | "\"\r2026-09-29,80,\"" | false
+  line_separator | "Juan\u{2028}80"       | false
+}
+
+data Row { mm: Millimeters, note: Note, is_quoted: Bool, blank_after: Blank? }
+
+table Blank | text: Str {
+  nothing   | ""
+  commas    | ",,"
+}
+
+type Rows = List<Row> where it.size <= 4
+
+test "each line of accepted rain is one reading, or else the first that isn't is named" (
+  heading_note: Note,
+  rows: Rows,
+) {
+  var lines: List<Text> = each([], [""]), expected = Readings(), unsound = List<Int>()
+  lines.push("date,mm,{heading_note.text}")
+  if not heading_note.is_sound { unsound.push(lines.size) }
+  for at, row in rows {
+    date = Date.of(2026, 9, at + 1) else panic("September has that day")
+    quote = if row.is_quoted { `"` } else { "" }
+    expected[date] = row.mm
+    lines.push("{date},{quote}{row.mm}{quote},{row.note.text}")
+    if not row.note.is_sound { unsound.push(lines.size) }
+    if row.blank_after is some(blank) { lines.push(blank.text) }
+  }
+
+  ending = each("\n", "\r\n")
+  text = "{each("", "\u{feff}")}{lines.join(ending)}{each("", ending)}"
+  if unsound.first() is some(line) {
+    expect three_days(text).cut_text(" (").0.ends_with(", on line {line}")
+  } else {
+    expect parse_readings(text) == expected
+  }
+}
