@@ -25,6 +25,7 @@
     stayed. A book with no `prefer` line gives the report that it always did.
 12. Grazing that's carried over counts just like this season's. A pasture without `grazed` opens
     with none.
+13. Each line of accepted rain, but the heading and blank ones, is one reading.
 
 ## Other rules
 - A day goes: its entries, in the order of their lines; then growth; then grazing, where the cattle
@@ -56,7 +57,9 @@
   the report adds "but open to" and that one's name.
 - Where a pasture is open to several that are owed rest, the report names the one that's owed the
   most, and then the first listed.
-- Lines end in LF or CR LF. Any other line break within one is refused, even in a comment.
+- Lines end in LF or CR LF. Any other line break within one is refused, even in a comment or in a
+  quoted cell of the rain.
+- A line of rain whose cells are all empty, as a spreadsheet saves a blank row, counts as blank.
 - Names have to match exactly, with their capitals and accents.
 - Rain outside the season grows no grass. A date that's listed twice is refused, even there.
 - A line that can't be read in either file, or a date that's listed twice, is reported before a gap

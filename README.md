@@ -94,8 +94,14 @@ is refused if:
 - the herd already has a `prefer` line; or
 - no `herd` line, split or purchase with `in`, anywhere in the book, starts a herd of that name.
 
-The rain is a CSV file with the columns `date` and `mm`. Each line is a reading, even one of 0 mm,
-and they can be in any order. The file is refused if:
+The rain is a CSV file with the columns `date` and `mm`. Each line but the heading and blank ones is
+one reading, even of 0 mm, and they can be in any order. Other columns and quoted cells are allowed.
+A quote that isn't closed on its own line, such as a ditto mark, is refused with that line's number.
+
+**Write decimals with a point.** If the heading has a third column, `2026-09-04,8,5` can pass as
+8 mm, with the 5 in that column.
+
+The file is also refused if:
 - more than 30 days of the season in a row have no reading, at its start, in its middle or at its
   end; or
 - it has readings, but none within the season.

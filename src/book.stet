@@ -73,9 +73,9 @@ fn mistake(take message: Text) -> Mistake { Mistake { message } }
 
 const season_form = "the book has to begin with `season FIRST-DAY to LAST-DAY`"
 
-// An editor may start a new line at any of these, so a comment mustn't be allowed to run past one.
-fn is_other_line_break(char: Char) -> Bool {
-  char is '\r' | '\x0b' | '\x0c' | '\u{85}' | '\u{2028}' | '\u{2029}'
+// An editor may start a new line at any of these, so no comment or cell may run past one.
+pub fn has_other_line_break(line: Str) -> Bool {
+  line.trim().chars.any(char => char is '\r' | '\x0b' | '\x0c' | '\u{85}' | '\u{2028}' | '\u{2029}')
 }
 
 pub fn parse(text: Str) -> Book {
@@ -87,7 +87,7 @@ pub fn parse(text: Str) -> Book {
 
   var so_far: Book? = none
   for index, line in text.trim_prefix("\u{feff}").lines() {
-    if line.trim().chars.any(char => is_other_line_break(char)) {
+    if has_other_line_break(line) {
       fail BookError { line: index + 1, message: "a line has to end in LF or CR LF" }
     }
 

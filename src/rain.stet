@@ -1,7 +1,7 @@
 // The rain gauge's record: a CSV file with the columns `date` and `mm`.
 import csv
 import time { Date }
-import ./book { Season, Tenths }
+import ./book { Season, Tenths, has_other_line_break }
 
 // More than has ever fallen in a day, anywhere.
 pub type Millimeters = Tenths where 0 <= it <= 2000, "has to be from 0 to 2000"
@@ -14,6 +14,13 @@ pub data ListedTwice { date: Date }
 
 ListedTwice is Shown {
   fn text(self) -> Text { "{@date} is listed twice" }
+}
+
+// A line that could hide another reading.
+pub data RunOnLine { line: Size, reason: Text }
+
+RunOnLine is Shown {
+  fn text(self) -> Text { "{@reason}, on line {@line}" }
 }
 
 // A run of the season's days that have no reading.
@@ -67,9 +74,32 @@ spec fn is_gap_to_name(gap: Gap, readings: Readings, season: Season) -> Bool {
     and is_read_monthly(readings, first, from - 1)
 }
 
+fn decode(text: Str) -> List<Day> {
+  csv.decode<Day>(text, ',', csv.RecordOptions { trim_cells: true })
+}
+
+fn why_it_runs_on(line: Str) -> Text? {
+  // A quote within a quoted cell is doubled, so they all come in pairs.
+  if line.count(`"`) % 2 == 1 { return "a quote isn't closed" }
+  if has_other_line_break(line) { return "a line has to end in LF or CR LF" }
+  none
+}
+
+// CSV lets a cell span lines, but here each line has to be a row of its own.
+fn check_lines(text: Str) {
+  lines = text.lines()
+  for at, line in lines {
+    reason = why_it_runs_on(line) else continue
+    _ = decode(lines[..=at].join("\r\n"))  // An earlier mistake is reported first.
+    fail RunOnLine { line: at + 1, reason }
+  }
+}
+
 fn parse_readings(text: Str) -> Readings {
+  check_lines(text)
+
   var readings = Readings()
-  for day in csv.decode<Day>(text, ',', csv.RecordOptions { trim_cells: true }) {
+  for day in decode(text) {
     if readings.has(day.date) { fail ListedTwice { date: day.date } }
     readings[day.date] = day.mm
   }

@@ -155,3 +155,14 @@ test "each line of accepted rain is one reading, or else the first that isn't is
     expect parse_readings(text) == expected
   }
 }
+
+test three_days {
+  "date,mm,\"\n2026-09-01,80,\"\n"                      => "a quote isn't closed, on line 1"
+  "date,mm,by\n2026-09-01,0,\"\n2026-09-02,8,\"Ana\"\n" => "a quote isn't closed, on line 2"
+  "date,mm,by\n2026-09-01,0,\"\r2026-09-02,80,\"\n"     => "a line has to end in LF or CR LF, on line 2"
+  "date,mm,by\u{2028}2026-09-02,80,Ana\n"               => "a line has to end in LF or CR LF, on line 1"
+  "date,mm,by\n2026-09-01,-1,\n2026-09-02,8,\"\n"       => "mm: has to be from 0 to 2000, on line 2"
+  "date,mm,by\n2026-09-01,,Ana\n"                       => "mm: is empty, but must be a number with at most 1 decimal places, on line 2"
+}
+
+expect parse_readings("date,mm,by\n,,Ana\n") fails csv.RecordError { line: 2, .. }
