@@ -288,3 +288,37 @@ test "grazed comes only after owed, and ends the line" {
   ending = each("grazed 0", "grazed 5 owed 9", "owed 9 grazed", "owed 9 grazed 5 kg/ha")
   expect grazing_in(ending).starts_with("expected `pasture NAME")
 }
+
+const book_words = """
+  season pasture herd prefer to ha kg/ha rest owed grazed in move split from mix into open close
+  born bought sold died reclass as entered cows calf 1 2026-09-20
+  """
+
+test "any of the book's own words can be a name, in any entry, late or not" {
+  name: Text = each(book_words.words().list())
+  (ending, entered_day) = each(("", 9), (" entered 2026-09-12", 12))
+  calf = Heads { calves: 1 }
+  entries: List<(Text, Action)> = [
+    ("move {name} to {name}", :move(name, 2)),
+    ("split {name} from {name} 1 calf", :split(name, name, calf)),
+    ("mix {name} into {name}", :mix(name, name)),
+    ("open {name} Bajo", :open(Gate { a: 2, b: 0 })),
+    ("open Bajo {name}", :open(Gate { a: 0, b: 2 })),
+    ("close {name} Bajo", :close(Gate { a: 2, b: 0 })),
+    ("close Bajo {name}", :close(Gate { a: 0, b: 2 })),
+    ("born {name} 1 calf", :born(name, 1)),
+    ("bought {name} 1 calf", :bought(name, calf)),
+    ("bought {name} in {name} 1 calf", :bought_in(name, 2, calf)),
+    ("sold {name} 1 calf", :sold(name, calf)),
+    ("died {name} 1 calf", :died(name, calf)),
+    (
+      "reclass {name} 1 calf as bull",
+      :reclass(name, ClassChange { count: 1, was: :calves, becomes: :bulls }),
+    ),
+  ]
+  for (words, expected) in entries {
+    book = parse("{opening}\npasture {name} 1 ha 1 kg/ha rest 1\n2026-09-09 {words}{ending}")
+    expect book.entries.map(entry => (entry.action, entry.entered))
+      == [(expected, september(entered_day))]
+  }
+}
