@@ -273,12 +273,21 @@ fn Book.parse_action(self, words: [Str]) -> Action {
   }
 }
 
+// The word for the date, if the entry ends with `entered DATE`.
+fn entered_date_in(words: [Str]) -> Str? {
+  match words {
+    ["open" | "close", _, _] => none  // Both words are pastures, even if one is named entered.
+    [.., "entered", when] => when
+    else => none
+  }
+}
+
 fn Book.parse_entry(self, line: Size, happened: Date, words: [Str]) -> Entry {
   if not @season.first <= happened <= @season.last {
     fail mistake("{happened} is outside the season")
   }
 
-  [.., "entered", when] = words
+  when = entered_date_in(words)
     else return Entry { line, happened, entered: happened, action: @parse_action(words) }
 
   entered = parse_date(when)
