@@ -24,6 +24,16 @@ pub data Account {
 pub fn kg_on(hectares: Hectares, kg_per_ha: Size) -> Size { kg_per_ha * hectares.units / 10 }
 pub fn per_ha(hectares: Hectares, kg: Size) -> Size { kg * 10 / hectares.units }
 
+// The account has just what the pasture's line gives, in whole kg. So the grazing that's carried
+// over has taken no grass, and has added no rest.
+pub spec fn is_as_listed(account: Account, pasture: Pasture) -> Bool {
+  tenths = pasture.hectares.units
+  0 <= account.grazed_kg * 10 - pasture.opening_grazed_kg_per_ha * tenths < 10
+    and 0 <= pasture.opening_kg_per_ha * tenths - account.grass_kg * 10 < 10
+    and account.owed_days == pasture.opening_owed_days
+    and account.rested_days == 0
+}
+
 // Grazing is rounded up, so that a figure that's copied from book to book doesn't shrink.
 pub fn Account.opening(pasture: Pasture) -> Account {
   Account {
@@ -37,6 +47,17 @@ pub fn Account.grazing(self, pasture: Pasture) -> Grazing {
   kg_per_ha = per_ha(pasture.hectares, @grazed_kg)
   if kg_per_ha >= hard_from_kg_per_ha { return :hard }
   if kg_per_ha >= moderate_from_kg_per_ha { :moderate } else { :light }
+}
+
+// A book that opens with the last one's kg/ha finds the pasture grazed just as hard. It has made up
+// no grazing, and has lost less than 1 kg a hectare.
+pub proof fn reopening_keeps_grazing(closing: Account, pasture: Pasture) {
+  require pasture.opening_grazed_kg_per_ha == closing.grazed_kg * 10 / pasture.hectares.units
+
+  spec reopened = Account.opening(pasture)
+  claim reopened.grazed_kg <= closing.grazed_kg
+  claim reopened.grazed_kg * 10 / pasture.hectares.units == pasture.opening_grazed_kg_per_ha
+  claim rest_earned(pasture, reopened.grazed_kg) == rest_earned(pasture, closing.grazed_kg)
 }
 
 // What became of a pasture on one day.

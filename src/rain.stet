@@ -156,6 +156,14 @@ pub data Rainfall {
   readings_outside: Size = 0,
 }
 
+spec fn is_last_reading(given: Date?, readings: Readings, season: Season) -> Bool {
+  last = season.last.day_number()
+  date = given else return not has_reading(readings, season.first.day_number(), last)
+  season.first <= date <= season.last
+    and readings.has(date)
+    and not has_reading(readings, date.day_number() + 1, last)
+}
+
 // A day that the record leaves out was dry, but a record that doesn't cover the season is refused.
 pub fn parse(text: Str, season: Season) -> Rainfall {
   claim if succeeds { is_every_day(result.days, season) }
@@ -163,6 +171,14 @@ pub fn parse(text: Str, season: Season) -> Rainfall {
   claim every parse_readings(_) returned readings {
     if succeeds {
       every day in result.days { day.mm == (readings.get(day.date) else 0) }
+    }
+  }
+
+  claim every parse_readings(_) returned readings {
+    if succeeds {
+      is_last_reading(result.last_reading, readings, season)
+        and result.readings_outside
+          == readings.keys().count(date => date < season.first or date > season.last)
     }
   }
 

@@ -1,5 +1,5 @@
 // The new grazing accounts: the whole ranch, one entry and one day at a time.
-import ./accounts { Account, Usage, rest_earned }
+import ./accounts { Account, Usage, is_as_listed, rest_earned }
 import ./book { Action, Book, Pasture }
 import ./cattle { Class, Heads }
 import ./gates { Gates, is_walk, walk_stays_in_group }
@@ -65,8 +65,7 @@ pub fn Ranch.opening(book: Book) -> Ranch {
   claim identical(result.herds.by_name, book.herds) and result.gates.open_now.is_empty()
   claim result.pastures == book.pastures
   claim every at, pasture in book.pastures {
-    result.accounts[at].rested_days == 0
-      and result.accounts[at].owed_days == pasture.opening_owed_days
+    is_as_listed(result.accounts[at], pasture)
       and result.reached_today[at] == can_reach(result.herds, result.gates, at)
   }
 
