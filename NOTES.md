@@ -1,10 +1,9 @@
 # Notes
 
 ## Open questions
-- Should a preferred pasture be passed over while it's owed rest, or is open to one that is? The
-  ticket for `prefer` gives only two reasons to pass one over, too little feed and an earlier herd.
-  But SPEC.md forbids such a move (rule 3 below), so for now it's passed over for the next on the
-  line, and the report doesn't say why.
+- Should `owed` take up to 2,000 days? Hard grazing doubles the usual rest, so a pasture with a
+  `rest` above 500 can close with more owed than the next book may open with. For now the limit
+  stays at 1,000, and such a line is refused.
 
 ## Rules that must always hold
 1. Splitting or mixing herds never changes the head count in any class of cattle.
@@ -22,9 +21,9 @@
 10. No herd is ever empty, and cattle that have gone neither eat nor keep a pasture from resting
     after that day.
 11. A preference changes nothing but the "Next move" column, and never moves a herd that would have
-    stayed. A book with no `prefer` line gives the report that it always did.
-12. Grazing that's carried over counts just like this season's. A pasture without `grazed` opens
-    with none.
+    stayed. A book with no `prefer` line gives the moves that it always did.
+12. Grazing that's carried over counts just like this season's. A book with no `grazed` gives the
+    figures and moves that it always did.
 13. Each line of accepted rain, but the heading and blank ones, is one reading.
 
 ## Other rules
@@ -34,6 +33,8 @@
   "Rested" counts such days in a row, within the season.
 - More grazing never shortens the rest that's owed. It adds to the earlier grazing until a rest is
   finished, and counts by what the cattle wanted, even if the grass had run out.
+- Grazing that's carried over is cleared when `owed` is paid off, however short a rest that is. On
+  less than 1 ha, rounding it up to whole kg can show as more kg/ha than was written.
 - If joined pastures are all bare, the cattle spread by area.
 - A split herd starts in its parent's pasture, and has to leave at least one animal behind. A mixed
   herd goes to its host's pasture, and its name is free again. Herds that meet stay separate.
@@ -46,9 +47,12 @@
 - An entry that can't have happened on its day, or is dated outside the season, stops the run and
   names its line. The old book skips one that doesn't fit its own herds, and never sees one that's
   entered after the season. The report lists both.
+- Under "Check these lines", a purchase repeats another whichever of them has `in`, and whatever its
+  pasture. A late move is listed even if it's to the same pasture as the one above.
 - The herd that eats the most chooses its move first, then by name. Two herds are never sent to the
   same or joined pastures. Where no preference decides and the feed is equal, the longer rested
   wins, and then the first listed.
+- The report doesn't say why a preferred pasture was passed over, even if it's for rest owed.
 - A herd is sent to the preferred pasture itself, even if one that's joined to it has rested longer.
 - The old book follows preferences by its own herds, feed and rest, and knows nothing of gates there
   either. So it can name a preferred pasture that the new book passes over.

@@ -33,7 +33,7 @@ word, a pasture is listed before it's used, and `#` starts a comment.
     season 2026-09-01 to 2026-11-30
     pasture Bajo 90 ha 1500 kg/ha rest 30             # days of rest after light grazing
     pasture Cerro 42.5 ha 1000 kg/ha rest 40 owed 15  # still owed from last season
-    pasture Casa 60 ha 900 kg/ha rest 30 owed 45 grazed 500  # and last season's grazing
+    pasture Casa 60 ha 900 kg/ha rest 30 owed 45 grazed 500  # kg/ha since its last finished rest
     herd Cria in Bajo 180 cows 110 calves             # also bulls, steers and heifers
 
     2026-09-25 split Destete from Cria 110 calves
@@ -173,8 +173,8 @@ columns add up the entries, however late they were written.
 A day's entries count in the order of their lines, whenever they were entered. So write a late entry
 where it belongs among its day's lines. At the foot of the book, it comes last in its day.
 
-A late entry may overrule a move, or repeat what's already written. The book can't tell, so it counts
-both lines, and ends the report with:
+A late entry may overrule a move, or repeat what's already written. The book can't tell, so it
+counts both lines, and ends the report with:
 
     Check these lines
     line 7: counted after the same day's move on line 6
@@ -182,8 +182,8 @@ both lines, and ends the report with:
 
 An entry is listed if it was entered after its date, and a line above it with the same date:
 - moves the same herd, where this is a move; or
-- is the same birth, purchase (with or without `in`), sale, death or change of class. That's the same
-  herd, counts and classes, however they're spelled or ordered.
+- is the same birth, purchase (with or without `in`), sale, death or change of class. That's the
+  same herd, counts and classes, however they're spelled or ordered.
 
 The nearest such line is named. Herds go by name. With nothing to list, there's no such section.
 
@@ -222,7 +222,13 @@ Proved, of the new book:
   usual rest.
 - **Grazing.** Each day, joined pastures are charged between them just what their herds eat. A
   pasture's grass goes up by its growth and down by its share, but never below 0. The size of each
-  share is only tested, and so are the opening grass and each day's growth.
+  share is only tested, and so is each day's growth.
+- **Carrying over.** A pasture opens with just the grass, rest owed and grazing on its line, and the
+  rules above count that grazing like any other. Its closing kg a hectare, rounded down and given as
+  `grazed`, opens as the same figure, and is just as light, moderate or hard. That two books in a
+  row end with the rest that one would is only tested, with no gates or fractions.
+- **Lines to check.** An entry is picked just when the rule above says, along with the nearest such
+  entry above it. The wording and the line numbers that are printed are only tested.
 - **When a herd moves.** It stays just when no move is due, whatever it prefers.
 - **Where it goes.** It's sent only to rested ground that has a week's feed for it, and that no
   earlier herd was sent to. It gets the first such pasture that it prefers, or else the one with the
@@ -240,14 +246,17 @@ Proved, of the rain's readings as they were read:
 - No report is printed unless they cover the season by the rule above, and they're refused just when
   they don't. The gap that's found is a whole run without a reading, and no earlier one is too long.
 - Readings that are accepted give each of the season's days, in order, with its own rain or else 0.
+- The last reading that's found is the season's latest, and there's none only if the season has
+  none. The count of those outside the season is exact.
 
 Only tested:
-- Reading the two files, `prefer` lines included. All that's proved there is that pastures have
-  different names, and that every entry is within the season.
+- Reading the two files, including `prefer`, `grazed`, and that each line of rain is one reading.
+  All that's proved there is that pastures have different names, and that every entry is within the
+  season.
 - The rest of the report, including the ready dates and the wording of a "NO", and the messages and
   exit codes.
-- All of the Python, including how it follows preferences. Its growth and its soil's loss of water
-  are pinned for each month.
+- All of the Python, including how it follows preferences and carries grazing over. Its growth and
+  its soil's loss of water are pinned for each month.
 
 Generated seasons are compared with a slow model that follows each animal, for their accounts, their
 moves, and the moves and stock that are printed, and with the old book where the two should agree.
