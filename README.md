@@ -146,6 +146,9 @@ Begin the season on the day after the last one ended, and copy the new book's fi
 times the area, rounded up to whole kg, and it counts just like this season's grazing. It takes no
 grass away, and adds to the rest owed only when cattle next graze there.
 
+**`owed` is limited to 1,000 days, even though a report can show more.** Hard grazing doubles the
+usual rest, so that can happen to a pasture whose `rest` is above 500. A line with more is refused.
+
 These aren't carried over:
 - **Open gates.** All start closed, so enter an `open` on the first day for each that's still open.
 - **Preferences.** Copy the `prefer` lines of the herds that are left.
