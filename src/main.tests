@@ -1,758 +1,699 @@
 // These tests run the real main on a simulated machine, with the real Python.
 import server/scenarios { CommandResult, run_command, write_file }
+import ./end_to_end/helpers {
+  compare, light_shower, no_reading, october, one_shower, refused, report_lines, small_ranch,
+  spring_book, spring_rain,
+}
 import ./old_book { Soil }
 
-const spring_book: Str = embed "../example/spring.book"
-const spring_rain: Str = embed "../example/rain.csv"
+with scenarios
+
+// Runs the command on a new machine, which has these two files as `book` and `rain`.
+pub fn run_herds(arguments: Str, book_text: Str, rain_text: Str) -> CommandResult {
+  var outcome = CommandResult {}
+  scenarios.run(main, autostart: false, () => {
+    write_file("book", book_text)
+    write_file("rain", rain_text)
+    outcome = run_command(arguments)
+  })
+
+  outcome
+}
+
 const spring_report: Str = embed "../example/spring.out"
 
-fn with_tool(scene: fn()) { scenarios.run(main, autostart: false, scene) }
-
-fn compare(book_text: Str, rain_text: Str = "date,mm\n") -> CommandResult {
-  write_file("book", book_text)
-  write_file("rain", rain_text)
-  run_command("book rain")
+test "the example season" {
+  expect compare(spring_book, spring_rain) == CommandResult { stdout: spring_report }
 }
 
-// The report's lines, with each run of spaces made one, so that tests needn't count columns.
-fn report_lines(book_text: Str) -> List<Text> {
-  compare(book_text).stdout.lines().map(line => line.words().list().join(" "))
+test "a pasture is ready on the day after the last that it's owed" {
+  lines = report_lines(small_ranch)
+  expect lines.has("C old - 0 20 1 2026-10-22") and lines.has("new - 0 20 1 2026-10-22")
+  expect lines.last() == "The old book missed nothing."
+  expect report_lines("season 9999-12-31 to 9999-12-31\npasture A 1 ha 0 kg/ha rest 1 owed 2")
+    .has("new - 0 1 1 after 9999")
 }
 
-const small_ranch = """
-  season 2026-10-01 to 2026-10-20
-  pasture A 10 ha 1500 kg/ha rest 30
-  pasture B 10 ha 1500 kg/ha rest 30
-  pasture C 10 ha 500 kg/ha rest 30 owed 21
-  herd Cria in A 30 cows
-  """
-
-test "the example season" with scenarios {
-  with_tool(() => {
-    expect compare(spring_book, spring_rain) == CommandResult { stdout: spring_report }
-  })
+test "a ready date warns of an open gate to ground that's owed rest for longer" {
+  lines = report_lines("""
+    season 2026-10-01 to 2026-10-20
+    pasture B 10 ha 1500 kg/ha rest 30 owed 22
+    pasture C 10 ha 1500 kg/ha rest 30 owed 90
+    pasture D 10 ha 1500 kg/ha rest 30 owed 90
+    2026-10-01 open B C
+    2026-10-01 open C D
+    """)
+  expect lines.filter(line => line.starts_with("new ")) == [
+    "new - 0 20 2 2026-10-23, but open to C",
+    "new - 0 20 70 2026-12-30",
+    "new - 0 20 70 2026-12-30",
+  ]
 }
 
-test "a pasture is ready on the day after the last that it's owed" with scenarios {
-  with_tool(() => {
-    lines = report_lines(small_ranch)
-    expect lines.has("C old - 0 20 1 2026-10-22") and lines.has("new - 0 20 1 2026-10-22")
-    expect lines.last() == "The old book missed nothing."
-    expect report_lines("season 9999-12-31 to 9999-12-31\npasture A 1 ha 0 kg/ha rest 1 owed 2")
-      .has("new - 0 1 1 after 9999")
-  })
+test "the old book's move is refused if cattle are grazing there through a gate" {
+  lines = report_lines("{small_ranch}\n2026-10-20 open A B")
+  expect lines.has("new light 17 0 30 in use, through a gate")
+  expect lines.has("Cria old A 30 cows B? NO: it's owed 30 days of rest")
+  expect lines.has("new A 30 cows stay")
 }
 
-test "a ready date warns of an open gate to ground that's owed rest for longer" with scenarios {
-  with_tool(() => {
-    lines = report_lines("""
-      season 2026-10-01 to 2026-10-20
-      pasture B 10 ha 1500 kg/ha rest 30 owed 22
-      pasture C 10 ha 1500 kg/ha rest 30 owed 90
-      pasture D 10 ha 1500 kg/ha rest 30 owed 90
-      2026-10-01 open B C
-      2026-10-01 open C D
-      """)
-    expect lines.filter(line => line.starts_with("new ")) == [
-      "new - 0 20 2 2026-10-23, but open to C",
-      "new - 0 20 70 2026-12-30",
-      "new - 0 20 70 2026-12-30",
-    ]
-  })
+test "the old book's move is refused if it leads to a pasture that's owed rest" {
+  lines = report_lines("{small_ranch}\n2026-10-20 open B C")
+  expect lines.has("new - 0 20 0 now, but open to C")
+  expect lines.has("Cria old A 30 cows B? NO: it's open to C, which is owed rest")
+  expect lines.has("new A 30 cows should move, but has nowhere to go")
 }
 
-test "the old book's move is refused if cattle are grazing there through a gate" with scenarios {
-  with_tool(() => {
-    lines = report_lines("{small_ranch}\n2026-10-20 open A B")
-    expect lines.has("new light 17 0 30 in use, through a gate")
-    expect lines.has("Cria old A 30 cows B? NO: it's owed 30 days of rest")
-    expect lines.has("new A 30 cows stay")
-  })
+test "herds that only one book has are shown, with the reason" {
+  entries = """
+    2026-10-02 split Lote from Cria 5 cows
+    2026-10-03 mix Lote into Cria entered 2026-10-21
+    2026-10-04 split Punta from Cria 1 cow entered 2026-10-25
+    2026-10-05 move Punta to B
+    """
+  lines = report_lines("{small_ranch}\n{entries}")
+  expect lines.has("new - no such herd") and lines.has("Punta old - no such herd")
+  expect lines.last_items(3) == [
+    "line 7 2026-10-03 mix Lote into Cria entered after the season",
+    "line 8 2026-10-04 split Punta from Cria entered after the season",
+    "line 9 2026-10-05 move Punta to B skipped: it didn't fit its herds",
+  ]
 }
 
-test "the old book's move is refused if it leads to a pasture that's owed rest" with scenarios {
-  with_tool(() => {
-    lines = report_lines("{small_ranch}\n2026-10-20 open B C")
-    expect lines.has("new - 0 20 0 now, but open to C")
-    expect lines.has("Cria old A 30 cows B? NO: it's open to C, which is owed rest")
-    expect lines.has("new A 30 cows should move, but has nowhere to go")
-  })
+test "a single day is called a day" {
+  lines = report_lines("""
+    season 2026-10-01 to 2026-10-03
+    pasture A 10 ha 800 kg/ha rest 30
+    pasture B 10 ha 1500 kg/ha rest 1
+    herd Cria in A 30 cows
+    2026-10-01 split Lote from Cria 1 cow entered 2026-10-02
+    2026-10-01 mix Lote into Cria entered 2026-10-03
+    2026-10-03 open A B
+    """)
+  expect lines.has("Cria old A 30 cows B? NO: it's owed 1 day of rest")
+  expect lines.has("line 5 2026-10-01 split Lote from Cria counted 1 day late")
+
+  // What's entered on the last day is still within the season.
+  expect lines.has("line 6 2026-10-01 mix Lote into Cria counted 2 days late")
 }
 
-test "herds that only one book has are shown, with the reason" with scenarios {
-  with_tool(() => {
-    entries = """
-      2026-10-02 split Lote from Cria 5 cows
-      2026-10-03 mix Lote into Cria entered 2026-10-21
-      2026-10-04 split Punta from Cria 1 cow entered 2026-10-25
-      2026-10-05 move Punta to B
-      """
-    lines = report_lines("{small_ranch}\n{entries}")
-    expect lines.has("new - no such herd") and lines.has("Punta old - no such herd")
-    expect lines.last_items(3) == [
-      "line 7 2026-10-03 mix Lote into Cria entered after the season",
-      "line 8 2026-10-04 split Punta from Cria entered after the season",
-      "line 9 2026-10-05 move Punta to B skipped: it didn't fit its herds",
-    ]
-  })
+test "each book's rows show its own herds, in order of name" {
+  lines = report_lines("""
+    season 2026-10-01 to 2026-10-01
+    pasture A 10 ha 1500 kg/ha rest 30
+    pasture B 10 ha 1500 kg/ha rest 30
+    herd Toros in A 2 bulls
+    2026-10-01 split Lote from Toros 1 bull entered 2026-10-02
+    2026-10-01 move Toros to B entered 2026-10-02
+    2026-10-01 move Lote to B entered 2026-10-02
+    """)
+  expect lines[4..22] == [
+    "Grass, in kg of dry matter a hectare",
+    "Pasture Old New Difference",
+    "A 1517 1520 +3",
+    "B 1520 1517 -3",
+    "",
+    "Rest, in days",
+    "Pasture Book Grazed kg/ha Rested Owed Ready",
+    "A old light 2 0 30 in use",
+    "new - 0 0 0 now",
+    "B old - 0 1 0 now",
+    "new light 2 0 30 in use",
+    "",
+    "Next moves (follow the new book)",
+    "Herd Book In Cattle Next move",
+    "Lote old - no such herd",
+    "new B 1 bull stay",
+    "Toros old A 2 bulls stay",
+    "new B 1 bull stay",
+  ]
 }
 
-test "a single day is called a day" with scenarios {
-  with_tool(() => {
-    lines = report_lines("""
-      season 2026-10-01 to 2026-10-03
-      pasture A 10 ha 800 kg/ha rest 30
-      pasture B 10 ha 1500 kg/ha rest 1
-      herd Cria in A 30 cows
-      2026-10-01 split Lote from Cria 1 cow entered 2026-10-02
-      2026-10-01 mix Lote into Cria entered 2026-10-03
-      2026-10-03 open A B
-      """)
-    expect lines.has("Cria old A 30 cows B? NO: it's owed 1 day of rest")
-    expect lines.has("line 5 2026-10-01 split Lote from Cria counted 1 day late")
-
-    // What's entered on the last day is still within the season.
-    expect lines.has("line 6 2026-10-01 mix Lote into Cria counted 2 days late")
-  })
+test "a single kilogram shows, as grazing and as a difference" {
+  lines = report_lines("""
+    season 2026-10-01 to 2026-10-01
+    pasture A 1 ha 1500 kg/ha rest 30
+    pasture B 1 ha 500 kg/ha rest 30
+    herd Guacho in A 1 calf
+    2026-10-01 open A B
+    """)
+  expect lines.has("A 1516 1517 +1") and lines.has("new light 1 0 30 in use, through a gate")
 }
 
-test "each book's rows show its own herds, in order of name" with scenarios {
-  with_tool(() => {
-    lines = report_lines("""
-      season 2026-10-01 to 2026-10-01
-      pasture A 10 ha 1500 kg/ha rest 30
-      pasture B 10 ha 1500 kg/ha rest 30
-      herd Toros in A 2 bulls
-      2026-10-01 split Lote from Toros 1 bull entered 2026-10-02
-      2026-10-01 move Toros to B entered 2026-10-02
-      2026-10-01 move Lote to B entered 2026-10-02
-      """)
-    expect lines[4..22] == [
-      "Grass, in kg of dry matter a hectare",
-      "Pasture Old New Difference",
-      "A 1517 1520 +3",
-      "B 1520 1517 -3",
-      "",
-      "Rest, in days",
-      "Pasture Book Grazed kg/ha Rested Owed Ready",
-      "A old light 2 0 30 in use",
-      "new - 0 0 0 now",
-      "B old - 0 1 0 now",
-      "new light 2 0 30 in use",
-      "",
-      "Next moves (follow the new book)",
-      "Herd Book In Cattle Next move",
-      "Lote old - no such herd",
-      "new B 1 bull stay",
-      "Toros old A 2 bulls stay",
-      "new B 1 bull stay",
-    ]
-  })
+test "a book with nothing in it but a season" {
+  expect report_lines("season 2026-10-01 to 2026-10-01").has("No cattle")
 }
 
-test "a single kilogram shows, as grazing and as a difference" with scenarios {
-  with_tool(() => {
-    lines = report_lines("""
-      season 2026-10-01 to 2026-10-01
-      pasture A 1 ha 1500 kg/ha rest 30
-      pasture B 1 ha 500 kg/ha rest 30
-      herd Guacho in A 1 calf
-      2026-10-01 open A B
-      """)
-    expect lines.has("A 1516 1517 +1") and lines.has("new light 1 0 30 in use, through a gate")
-  })
+test "steers that were sold stop eating, and no pasture is set aside for them" {
+  move = "2026-10-30 move Novillos to Bajo entered 2026-11-14"
+  sale = "2026-10-20 sold Novillos 130 steers"
+  unsold = compare(spring_book.replace(move, ""), spring_rain).stdout
+  sold = compare(spring_book.replace(move, sale), spring_rain).stdout
+  expect unsold.contains("\nMonte    1435  1435 ") and unsold.contains("Novillos")
+  expect sold.contains("\nMonte    2132  2132 ") and not sold.contains("Novillos")
 }
 
-test "a book with nothing in it but a season" with scenarios {
-  with_tool(() => {
-    expect report_lines("season 2026-10-01 to 2026-10-01").has("No cattle")
-  })
+test "the stock table adds up all five kinds of entry" {
+  book_text = """
+    season 2026-10-01 to 2026-10-20
+    pasture Bajo 20 ha 1500 kg/ha rest 10
+    pasture Cerro 30 ha 1400 kg/ha rest 10
+    herd Cria in Bajo 40 cows 2 bulls 10 heifers 20 calves
+    2026-10-02 split Destete from Cria 20 calves
+    2026-10-02 move Destete to Cerro
+    2026-10-03 reclass Destete 11 calves as steers
+    2026-10-03 reclass Destete 8 calves as heifers
+    2026-10-03 reclass Destete 1 calf as bull
+    2026-10-05 born Cria 30 calves
+    2026-10-05 reclass Cria 10 heifers as cows
+    2026-10-08 died Cria 1 cow 2 calves
+    2026-10-12 bought Destete 5 steers
+    2026-10-15 sold Cria 6 cows 1 bull
+    """
+  expected = """
+    Season 2026-10-01 to 2026-10-20, with 20.0 mm of rain
+    As of the end of 2026-10-20; last rain reading 2026-10-03
+    Cattle: 43 cows, 2 bulls, 16 steers, 8 heifers, 28 calves
+
+    Stock, in head
+    Class    Opening  Born  Bought  Sold  Died  Class in  Class out  Closing  Old book
+    cows          40     0       0     6     1        10          0       43        43
+    bulls          2     0       0     1     0         1          0        2         2
+    steers         0     0       5     0     0        11          0       16        16
+    heifers       10     0       0     0     0         8         10        8         8
+    calves        20    30       0     0     2         0         20       28        28
+    total         72    30       5     7     3        30         30       97        97
+
+    Grass, in kg of dry matter a hectare
+    Pasture   Old   New  Difference
+    Bajo     1239  1239           0
+    Cerro    1607  1607           0
+
+    Rest, in days
+    Pasture  Book  Grazed    kg/ha  Rested  Owed  Ready
+    Bajo     old   moderate    584       0    15  in use
+             new   moderate    584       0    15  in use
+    Cerro    old   light       116       0    10  in use
+             new   light       116       0    10  in use
+
+    Next moves (follow the new book)
+    Herd     Book  In     Cattle                        Next move
+    Cria     old   Bajo   43 cows, 1 bull, 28 calves    stay
+             new   Bajo   43 cows, 1 bull, 28 calves    stay
+    Destete  old   Cerro  1 bull, 16 steers, 8 heifers  stay
+             new   Cerro  1 bull, 16 steers, 8 heifers  stay
+
+    The old book missed nothing.
+    """
+  expect compare(book_text, one_shower) == CommandResult { stdout: "{expected}\n" }
 }
 
-test "steers that were sold stop eating, and no pasture is set aside for them" with scenarios {
-  with_tool(() => {
-    move = "2026-10-30 move Novillos to Bajo entered 2026-11-14"
-    sale = "2026-10-20 sold Novillos 130 steers"
-    unsold = compare(spring_book.replace(move, ""), spring_rain).stdout
-    sold = compare(spring_book.replace(move, sale), spring_rain).stdout
-    expect unsold.contains("\nMonte    1435  1435 ") and unsold.contains("Novillos")
-    expect sold.contains("\nMonte    2132  2132 ") and not sold.contains("Novillos")
-  })
+test "a sale that's entered late ends a herd behind an open gate" {
+  book_text = """
+    season 2026-10-01 to 2026-10-20
+    pasture Bajo 20 ha 1500 kg/ha rest 10
+    pasture Cerro 30 ha 1400 kg/ha rest 10
+    herd Novillos in Bajo 50 steers
+    2026-10-01 open Bajo Cerro
+    2026-10-06 sold Novillos 50 steers entered 2026-10-16
+    """
+  expected = """
+    Season 2026-10-01 to 2026-10-20, with 20.0 mm of rain
+    As of the end of 2026-10-20; last rain reading 2026-10-03
+    No cattle
+
+    Stock, in head
+    Class   Opening  Born  Bought  Sold  Died  Class in  Class out  Closing  Old book
+    steers       50     0       0    50     0         0          0        0         0
+    total        50     0       0    50     0         0          0        0         0
+
+    Grass, in kg of dry matter a hectare
+    Pasture   Old   New  Difference
+    Bajo     1486  1777        +291
+    Cerro    1724  1680         -44
+
+    Rest, in days
+    Pasture  Book  Grazed    kg/ha  Rested  Owed  Ready
+    Bajo     old   moderate    337       4    11  2026-11-01
+             new   -             0      14     0  now
+    Cerro    old   -             0      20     0  now
+             new   -             0      14     0  now
+
+    Next moves (follow the new book)
+    Herd  Book  In  Cattle  Next move
+
+    What the old book missed
+    line 5  2026-10-01  open Bajo Cerro  it knows nothing of gates
+    line 6  2026-10-06  sold Novillos    counted 10 days late
+    """
+  expect compare(book_text, one_shower) == CommandResult { stdout: "{expected}\n" }
 }
 
-const one_shower = "date,mm\n2026-10-03,20\n"
-const light_shower = "date,mm\n2026-10-02,12\n"
+test "a herd's name is used again, and cattle pass through ground that's owed rest" {
+  book_text = """
+    season 2026-10-01 to 2026-10-10
+    pasture Bajo 20 ha 1500 kg/ha rest 10
+    pasture Cerro 30 ha 1400 kg/ha rest 10 owed 25
+    pasture Isla 5 ha 2000 kg/ha rest 10 owed 12
+    herd Toros in Bajo 1 bull
+    2026-10-04 died Toros 1 bull
+    2026-10-06 bought Toros in Cerro 3 bulls
+    2026-10-08 bought Paso in Isla 20 heifers
+    2026-10-08 sold Paso 20 heifers
+    """
+  expected = """
+    Season 2026-10-01 to 2026-10-10, with 20.0 mm of rain
+    As of the end of 2026-10-10; last rain reading 2026-10-03
+    Cattle: 3 bulls
 
-test "the stock table adds up all five kinds of entry" with scenarios {
-  with_tool(() => {
-    book_text = """
-      season 2026-10-01 to 2026-10-20
-      pasture Bajo 20 ha 1500 kg/ha rest 10
-      pasture Cerro 30 ha 1400 kg/ha rest 10
-      herd Cria in Bajo 40 cows 2 bulls 10 heifers 20 calves
-      2026-10-02 split Destete from Cria 20 calves
-      2026-10-02 move Destete to Cerro
-      2026-10-03 reclass Destete 11 calves as steers
-      2026-10-03 reclass Destete 8 calves as heifers
-      2026-10-03 reclass Destete 1 calf as bull
-      2026-10-05 born Cria 30 calves
-      2026-10-05 reclass Cria 10 heifers as cows
-      2026-10-08 died Cria 1 cow 2 calves
-      2026-10-12 bought Destete 5 steers
-      2026-10-15 sold Cria 6 cows 1 bull
-      """
-    expected = """
-      Season 2026-10-01 to 2026-10-20, with 20.0 mm of rain
-      As of the end of 2026-10-20; last rain reading 2026-10-03
-      Cattle: 43 cows, 2 bulls, 16 steers, 8 heifers, 28 calves
+    Stock, in head
+    Class    Opening  Born  Bought  Sold  Died  Class in  Class out  Closing  Old book
+    bulls          1     0       3     0     1         0          0        3         3
+    heifers        0     0      20    20     0         0          0        0         0
+    total          1     0      23    20     1         0          0        3         3
 
-      Stock, in head
-      Class    Opening  Born  Bought  Sold  Died  Class in  Class out  Closing  Old book
-      cows          40     0       0     6     1        10          0       43        43
-      bulls          2     0       0     1     0         1          0        2         2
-      steers         0     0       5     0     0        11          0       16        16
-      heifers       10     0       0     0     0         8         10        8         8
-      calves        20    30       0     0     2         0         20       28        28
-      total         72    30       5     7     3        30         30       97        97
+    Grass, in kg of dry matter a hectare
+    Pasture   Old   New  Difference
+    Bajo     1696  1696           0
+    Cerro    1592  1592           0
+    Isla     2187  2187           0
 
-      Grass, in kg of dry matter a hectare
-      Pasture   Old   New  Difference
-      Bajo     1239  1239           0
-      Cerro    1607  1607           0
+    Rest, in days
+    Pasture  Book  Grazed  kg/ha  Rested  Owed  Ready
+    Bajo     old   light       1       6     4  2026-10-15
+             new   light       1       6     4  2026-10-15
+    Cerro    old   light       6       0    20  in use
+             new   light       6       0    20  in use
+    Isla     old   -           0       2     3  2026-10-14
+             new   -           0       2     3  2026-10-14
 
-      Rest, in days
-      Pasture  Book  Grazed    kg/ha  Rested  Owed  Ready
-      Bajo     old   moderate    584       0    15  in use
-               new   moderate    584       0    15  in use
-      Cerro    old   light       116       0    10  in use
-               new   light       116       0    10  in use
+    Next moves (follow the new book)
+    Herd   Book  In     Cattle   Next move
+    Toros  old   Cerro  3 bulls  stay
+           new   Cerro  3 bulls  stay
 
-      Next moves (follow the new book)
-      Herd     Book  In     Cattle                        Next move
-      Cria     old   Bajo   43 cows, 1 bull, 28 calves    stay
-               new   Bajo   43 cows, 1 bull, 28 calves    stay
-      Destete  old   Cerro  1 bull, 16 steers, 8 heifers  stay
-               new   Cerro  1 bull, 16 steers, 8 heifers  stay
-
-      The old book missed nothing.
-      """
-    expect compare(book_text, one_shower) == CommandResult { stdout: "{expected}\n" }
-  })
+    The old book missed nothing.
+    """
+  expect compare(book_text, one_shower) == CommandResult { stdout: "{expected}\n" }
 }
 
-test "a sale that's entered late ends a herd behind an open gate" with scenarios {
-  with_tool(() => {
-    book_text = """
-      season 2026-10-01 to 2026-10-20
-      pasture Bajo 20 ha 1500 kg/ha rest 10
-      pasture Cerro 30 ha 1400 kg/ha rest 10
-      herd Novillos in Bajo 50 steers
-      2026-10-01 open Bajo Cerro
-      2026-10-06 sold Novillos 50 steers entered 2026-10-16
-      """
-    expected = """
-      Season 2026-10-01 to 2026-10-20, with 20.0 mm of rain
-      As of the end of 2026-10-20; last rain reading 2026-10-03
-      No cattle
+test "the old book's stock has only the entries that it could follow" {
+  book_text = """
+    season 2026-10-01 to 2026-10-10
+    pasture Bajo 20 ha 1500 kg/ha rest 10
+    pasture Cerro 30 ha 1400 kg/ha rest 10
+    herd Cria in Bajo 30 cows
+    2026-10-02 born Cria 20 calves entered 2026-10-09
+    2026-10-05 sold Cria 5 cows 4 calves
+    2026-10-07 reclass Cria 6 calves as heifers entered 2026-10-10
+    2026-10-08 bought Novillos in Cerro 25 steers entered 2026-10-12
+    2026-10-09 died Novillos 1 steer
+    """
+  expected = """
+    Season 2026-10-01 to 2026-10-10, with 20.0 mm of rain
+    As of the end of 2026-10-10; last rain reading 2026-10-03
+    Cattle: 25 cows, 24 steers, 6 heifers, 10 calves
 
-      Stock, in head
-      Class   Opening  Born  Bought  Sold  Died  Class in  Class out  Closing  Old book
-      steers       50     0       0    50     0         0          0        0         0
-      total        50     0       0    50     0         0          0        0         0
+    Stock, in head
+    Class    Opening  Born  Bought  Sold  Died  Class in  Class out  Closing  Old book
+    cows          30     0       0     5     0         0          0       25        30
+    steers         0     0      25     0     1         0          0       24         0
+    heifers        0     0       0     0     0         6          0        6         6
+    calves         0    20       0     4     0         0          6       10        14
+    total         30    20      25     9     1         6          6       65        50
 
-      Grass, in kg of dry matter a hectare
-      Pasture   Old   New  Difference
-      Bajo     1486  1777        +291
-      Cerro    1724  1680         -44
+    Grass, in kg of dry matter a hectare
+    Pasture   Old   New  Difference
+    Bajo     1539  1528         -11
+    Cerro    1598  1576         -22
 
-      Rest, in days
-      Pasture  Book  Grazed    kg/ha  Rested  Owed  Ready
-      Bajo     old   moderate    337       4    11  2026-11-01
-               new   -             0      14     0  now
-      Cerro    old   -             0      20     0  now
-               new   -             0      14     0  now
+    Rest, in days
+    Pasture  Book  Grazed  kg/ha  Rested  Owed  Ready
+    Bajo     old   light     158       0    10  in use
+             new   light     169       0    10  in use
+    Cerro    old   -           0      10     0  now
+             new   light      21       0    10  in use
 
-      Next moves (follow the new book)
-      Herd  Book  In  Cattle  Next move
+    Next moves (follow the new book)
+    Herd      Book  In     Cattle                         Next move
+    Cria      old   Bajo   30 cows, 6 heifers, 14 calves  stay
+              new   Bajo   25 cows, 6 heifers, 10 calves  stay
+    Novillos  old   -      no such herd
+              new   Cerro  24 steers                      stay
 
-      What the old book missed
-      line 5  2026-10-01  open Bajo Cerro  it knows nothing of gates
-      line 6  2026-10-06  sold Novillos    counted 10 days late
-      """
-    expect compare(book_text, one_shower) == CommandResult { stdout: "{expected}\n" }
-  })
+    What the old book missed
+    line 5  2026-10-02  born Cria        counted 7 days late
+    line 6  2026-10-05  sold Cria        skipped: it didn't fit its herds
+    line 7  2026-10-07  reclass Cria     counted 3 days late
+    line 8  2026-10-08  bought Novillos  entered after the season
+    line 9  2026-10-09  died Novillos    skipped: it didn't fit its herds
+    """
+  expect compare(book_text, one_shower) == CommandResult { stdout: "{expected}\n" }
 }
 
-test "a herd's name is used again, and cattle pass through ground that's owed rest" with scenarios {
-  with_tool(() => {
-    book_text = """
-      season 2026-10-01 to 2026-10-10
-      pasture Bajo 20 ha 1500 kg/ha rest 10
-      pasture Cerro 30 ha 1400 kg/ha rest 10 owed 25
-      pasture Isla 5 ha 2000 kg/ha rest 10 owed 12
-      herd Toros in Bajo 1 bull
-      2026-10-04 died Toros 1 bull
-      2026-10-06 bought Toros in Cerro 3 bulls
-      2026-10-08 bought Paso in Isla 20 heifers
-      2026-10-08 sold Paso 20 heifers
-      """
-    expected = """
-      Season 2026-10-01 to 2026-10-10, with 20.0 mm of rain
-      As of the end of 2026-10-10; last rain reading 2026-10-03
-      Cattle: 3 bulls
-
-      Stock, in head
-      Class    Opening  Born  Bought  Sold  Died  Class in  Class out  Closing  Old book
-      bulls          1     0       3     0     1         0          0        3         3
-      heifers        0     0      20    20     0         0          0        0         0
-      total          1     0      23    20     1         0          0        3         3
-
-      Grass, in kg of dry matter a hectare
-      Pasture   Old   New  Difference
-      Bajo     1696  1696           0
-      Cerro    1592  1592           0
-      Isla     2187  2187           0
-
-      Rest, in days
-      Pasture  Book  Grazed  kg/ha  Rested  Owed  Ready
-      Bajo     old   light       1       6     4  2026-10-15
-               new   light       1       6     4  2026-10-15
-      Cerro    old   light       6       0    20  in use
-               new   light       6       0    20  in use
-      Isla     old   -           0       2     3  2026-10-14
-               new   -           0       2     3  2026-10-14
-
-      Next moves (follow the new book)
-      Herd   Book  In     Cattle   Next move
-      Toros  old   Cerro  3 bulls  stay
-             new   Cerro  3 bulls  stay
-
-      The old book missed nothing.
-      """
-    expect compare(book_text, one_shower) == CommandResult { stdout: "{expected}\n" }
-  })
+test "one entry of any kind brings the stock table, even if it's entered after the season" {
+  for entry in [
+    "born Cria 1 calf",
+    "bought Cria 1 cow",
+    "bought Lote in B 1 cow",
+    "sold Cria 1 cow",
+    "died Cria 1 cow",
+    "reclass Toros 1 bull as steer",
+  ] {
+    lines = report_lines(
+      "{small_ranch}\nherd Toros in A 1200 bulls\n2026-10-02 {entry} entered 2026-12-01"
+    )
+    expect lines[4] == "Stock, in head" and lines.any(line => line.starts_with("bulls 1200 "))
+    expect lines.last()
+      == "line 7 2026-10-02 {entry.words().list()[..2].join(" ")} entered after the season"
+  }
 }
 
-test "the old book's stock has only the entries that it could follow" with scenarios {
-  with_tool(() => {
-    book_text = """
-      season 2026-10-01 to 2026-10-10
-      pasture Bajo 20 ha 1500 kg/ha rest 10
-      pasture Cerro 30 ha 1400 kg/ha rest 10
-      herd Cria in Bajo 30 cows
-      2026-10-02 born Cria 20 calves entered 2026-10-09
-      2026-10-05 sold Cria 5 cows 4 calves
-      2026-10-07 reclass Cria 6 calves as heifers entered 2026-10-10
-      2026-10-08 bought Novillos in Cerro 25 steers entered 2026-10-12
-      2026-10-09 died Novillos 1 steer
-      """
-    expected = """
-      Season 2026-10-01 to 2026-10-10, with 20.0 mm of rain
-      As of the end of 2026-10-10; last rain reading 2026-10-03
-      Cattle: 25 cows, 24 steers, 6 heifers, 10 calves
+test "a herd goes where it prefers, and leaves the most feed to the next" {
+  book_text = """
+    season 2026-10-01 to 2026-10-05
+    pasture Bajo 20 ha 850 kg/ha rest 30
+    pasture Cerro 10 ha 850 kg/ha rest 30
+    pasture Casa 30 ha 1500 kg/ha rest 30
+    pasture Fondo 80 ha 1800 kg/ha rest 30
+    herd Cria in Bajo 100 cows
+    herd Novillos in Cerro 60 steers
+    prefer Cria Casa
+    """
+  expected = """
+    Season 2026-10-01 to 2026-10-05, with 12.0 mm of rain
+    As of the end of 2026-10-05; last rain reading 2026-10-02
+    Cattle: 100 cows, 60 steers
 
-      Stock, in head
-      Class    Opening  Born  Bought  Sold  Died  Class in  Class out  Closing  Old book
-      cows          30     0       0     5     0         0          0       25        30
-      steers         0     0      25     0     1         0          0       24         0
-      heifers        0     0       0     0     0         6          0        6         6
-      calves         0    20       0     4     0         0          6       10        14
-      total         30    20      25     9     1         6          6       65        50
+    Grass, in kg of dry matter a hectare
+    Pasture   Old   New  Difference
+    Bajo      675   675           0
+    Cerro     655   655           0
+    Casa     1600  1600           0
+    Fondo    1900  1900           0
 
-      Grass, in kg of dry matter a hectare
-      Pasture   Old   New  Difference
-      Bajo     1539  1528         -11
-      Cerro    1598  1576         -22
+    Rest, in days
+    Pasture  Book  Grazed  kg/ha  Rested  Owed  Ready
+    Bajo     old   light     250       0    30  in use
+             new   light     250       0    30  in use
+    Cerro    old   light     270       0    30  in use
+             new   light     270       0    30  in use
+    Casa     old   -           0       5     0  now
+             new   -           0       5     0  now
+    Fondo    old   -           0       5     0  now
+             new   -           0       5     0  now
 
-      Rest, in days
-      Pasture  Book  Grazed  kg/ha  Rested  Owed  Ready
-      Bajo     old   light     158       0    10  in use
-               new   light     169       0    10  in use
-      Cerro    old   -           0      10     0  now
-               new   light      21       0    10  in use
+    Next moves (follow the new book)
+    Herd      Book  In     Cattle     Next move
+    Cria      old   Bajo   100 cows   move to Casa
+              new   Bajo   100 cows   move to Casa
+    Novillos  old   Cerro  60 steers  move to Fondo
+              new   Cerro  60 steers  move to Fondo
 
-      Next moves (follow the new book)
-      Herd      Book  In     Cattle                         Next move
-      Cria      old   Bajo   30 cows, 6 heifers, 14 calves  stay
-                new   Bajo   25 cows, 6 heifers, 10 calves  stay
-      Novillos  old   -      no such herd
-                new   Cerro  24 steers                      stay
-
-      What the old book missed
-      line 5  2026-10-02  born Cria        counted 7 days late
-      line 6  2026-10-05  sold Cria        skipped: it didn't fit its herds
-      line 7  2026-10-07  reclass Cria     counted 3 days late
-      line 8  2026-10-08  bought Novillos  entered after the season
-      line 9  2026-10-09  died Novillos    skipped: it didn't fit its herds
-      """
-    expect compare(book_text, one_shower) == CommandResult { stdout: "{expected}\n" }
-  })
+    The old book missed nothing.
+    """
+  expect compare(book_text, light_shower) == CommandResult { stdout: "{expected}\n" }
 }
 
-test "one entry of any kind brings the stock table, even if it's entered after the season"
-    with scenarios {
-  with_tool(() => {
-    for entry in [
-      "born Cria 1 calf",
-      "bought Cria 1 cow",
-      "bought Lote in B 1 cow",
-      "sold Cria 1 cow",
-      "died Cria 1 cow",
-      "reclass Toros 1 bull as steer",
-    ] {
-      lines = report_lines(
-        "{small_ranch}\nherd Toros in A 1200 bulls\n2026-10-02 {entry} entered 2026-12-01"
-      )
-      expect lines[4] == "Stock, in head" and lines.any(line => line.starts_with("bulls 1200 "))
-      expect lines.last()
-        == "line 7 2026-10-02 {entry.words().list()[..2].join(" ")} entered after the season"
-    }
-  })
+test "a preferred pasture that's too small is passed over" {
+  book_text = """
+    season 2026-10-01 to 2026-10-05
+    pasture Bajo 20 ha 850 kg/ha rest 30
+    pasture Cerro 10 ha 850 kg/ha rest 30
+    pasture Piquete 2 ha 1500 kg/ha rest 30
+    pasture Casa 30 ha 1500 kg/ha rest 30
+    pasture Monte 40 ha 1500 kg/ha rest 30
+    pasture Fondo 80 ha 1800 kg/ha rest 30
+    herd Cria in Bajo 100 cows
+    herd Novillos in Cerro 60 steers
+    prefer Cria Piquete Casa Monte
+    prefer Novillos Piquete
+    """
+  expected = """
+    Season 2026-10-01 to 2026-10-05, with 12.0 mm of rain
+    As of the end of 2026-10-05; last rain reading 2026-10-02
+    Cattle: 100 cows, 60 steers
+
+    Grass, in kg of dry matter a hectare
+    Pasture   Old   New  Difference
+    Bajo      675   675           0
+    Cerro     655   655           0
+    Piquete  1600  1600           0
+    Casa     1600  1600           0
+    Monte    1600  1600           0
+    Fondo    1900  1900           0
+
+    Rest, in days
+    Pasture  Book  Grazed  kg/ha  Rested  Owed  Ready
+    Bajo     old   light     250       0    30  in use
+             new   light     250       0    30  in use
+    Cerro    old   light     270       0    30  in use
+             new   light     270       0    30  in use
+    Piquete  old   -           0       5     0  now
+             new   -           0       5     0  now
+    Casa     old   -           0       5     0  now
+             new   -           0       5     0  now
+    Monte    old   -           0       5     0  now
+             new   -           0       5     0  now
+    Fondo    old   -           0       5     0  now
+             new   -           0       5     0  now
+
+    Next moves (follow the new book)
+    Herd      Book  In     Cattle     Next move
+    Cria      old   Bajo   100 cows   move to Casa
+              new   Bajo   100 cows   move to Casa
+    Novillos  old   Cerro  60 steers  move to Fondo
+              new   Cerro  60 steers  move to Fondo
+
+    The old book missed nothing.
+    """
+  expect compare(book_text, light_shower) == CommandResult { stdout: "{expected}\n" }
 }
 
-test "a herd goes where it prefers, and leaves the most feed to the next" with scenarios {
-  with_tool(() => {
-    book_text = """
-      season 2026-10-01 to 2026-10-05
-      pasture Bajo 20 ha 850 kg/ha rest 30
-      pasture Cerro 10 ha 850 kg/ha rest 30
-      pasture Casa 30 ha 1500 kg/ha rest 30
-      pasture Fondo 80 ha 1800 kg/ha rest 30
-      herd Cria in Bajo 100 cows
-      herd Novillos in Cerro 60 steers
-      prefer Cria Casa
-      """
-    expected = """
-      Season 2026-10-01 to 2026-10-05, with 12.0 mm of rain
-      As of the end of 2026-10-05; last rain reading 2026-10-02
-      Cattle: 100 cows, 60 steers
+test "a preference takes nothing from a hungrier herd, and moves none that would stay" {
+  book_text = """
+    season 2026-10-01 to 2026-10-05
+    pasture Bajo 20 ha 850 kg/ha rest 30
+    pasture Cerro 10 ha 850 kg/ha rest 30
+    pasture Tajamar 20 ha 1600 kg/ha rest 30
+    pasture Casa 30 ha 1500 kg/ha rest 30
+    pasture Monte 40 ha 1500 kg/ha rest 30
+    pasture Isla 50 ha 1500 kg/ha rest 30
+    pasture Fondo 80 ha 1800 kg/ha rest 30
+    herd Cria in Bajo 100 cows
+    herd Novillos in Cerro 60 steers
+    herd Toros in Tajamar 5 bulls
+    prefer Novillos Fondo Casa
+    prefer Toros Monte
+    """
+  expected = """
+    Season 2026-10-01 to 2026-10-05, with 12.0 mm of rain
+    As of the end of 2026-10-05; last rain reading 2026-10-02
+    Cattle: 100 cows, 5 bulls, 60 steers
 
-      Grass, in kg of dry matter a hectare
-      Pasture   Old   New  Difference
-      Bajo      675   675           0
-      Cerro     655   655           0
-      Casa     1600  1600           0
-      Fondo    1900  1900           0
+    Grass, in kg of dry matter a hectare
+    Pasture   Old   New  Difference
+    Bajo      675   675           0
+    Cerro     655   655           0
+    Tajamar  1685  1685           0
+    Casa     1600  1600           0
+    Monte    1600  1600           0
+    Isla     1600  1600           0
+    Fondo    1900  1900           0
 
-      Rest, in days
-      Pasture  Book  Grazed  kg/ha  Rested  Owed  Ready
-      Bajo     old   light     250       0    30  in use
-               new   light     250       0    30  in use
-      Cerro    old   light     270       0    30  in use
-               new   light     270       0    30  in use
-      Casa     old   -           0       5     0  now
-               new   -           0       5     0  now
-      Fondo    old   -           0       5     0  now
-               new   -           0       5     0  now
+    Rest, in days
+    Pasture  Book  Grazed  kg/ha  Rested  Owed  Ready
+    Bajo     old   light     250       0    30  in use
+             new   light     250       0    30  in use
+    Cerro    old   light     270       0    30  in use
+             new   light     270       0    30  in use
+    Tajamar  old   light      15       0    30  in use
+             new   light      15       0    30  in use
+    Casa     old   -           0       5     0  now
+             new   -           0       5     0  now
+    Monte    old   -           0       5     0  now
+             new   -           0       5     0  now
+    Isla     old   -           0       5     0  now
+             new   -           0       5     0  now
+    Fondo    old   -           0       5     0  now
+             new   -           0       5     0  now
 
-      Next moves (follow the new book)
-      Herd      Book  In     Cattle     Next move
-      Cria      old   Bajo   100 cows   move to Casa
-                new   Bajo   100 cows   move to Casa
-      Novillos  old   Cerro  60 steers  move to Fondo
-                new   Cerro  60 steers  move to Fondo
+    Next moves (follow the new book)
+    Herd      Book  In       Cattle     Next move
+    Cria      old   Bajo     100 cows   move to Fondo
+              new   Bajo     100 cows   move to Fondo
+    Novillos  old   Cerro    60 steers  move to Casa
+              new   Cerro    60 steers  move to Casa
+    Toros     old   Tajamar  5 bulls    stay
+              new   Tajamar  5 bulls    stay
 
-      The old book missed nothing.
-      """
-    expect compare(book_text, light_shower) == CommandResult { stdout: "{expected}\n" }
-  })
+    The old book missed nothing.
+    """
+  expect compare(book_text, light_shower) == CommandResult { stdout: "{expected}\n" }
 }
 
-test "a preferred pasture that's too small is passed over" with scenarios {
-  with_tool(() => {
-    book_text = """
-      season 2026-10-01 to 2026-10-05
-      pasture Bajo 20 ha 850 kg/ha rest 30
-      pasture Cerro 10 ha 850 kg/ha rest 30
-      pasture Piquete 2 ha 1500 kg/ha rest 30
-      pasture Casa 30 ha 1500 kg/ha rest 30
-      pasture Monte 40 ha 1500 kg/ha rest 30
-      pasture Fondo 80 ha 1800 kg/ha rest 30
-      herd Cria in Bajo 100 cows
-      herd Novillos in Cerro 60 steers
-      prefer Cria Piquete Casa Monte
-      prefer Novillos Piquete
-      """
-    expected = """
-      Season 2026-10-01 to 2026-10-05, with 12.0 mm of rain
-      As of the end of 2026-10-05; last rain reading 2026-10-02
-      Cattle: 100 cows, 60 steers
+test "only the new book follows a preference through an open gate" {
+  book_text = """
+    season 2026-10-01 to 2026-10-05
+    pasture Bajo 20 ha 850 kg/ha rest 30
+    pasture Cerro 10 ha 850 kg/ha rest 30
+    pasture Casa 6 ha 1500 kg/ha rest 30
+    pasture Isla 7 ha 1500 kg/ha rest 30
+    pasture Monte 40 ha 1500 kg/ha rest 30
+    pasture Fondo 80 ha 1800 kg/ha rest 30
+    herd Cria in Bajo 100 cows
+    herd Novillos in Cerro 60 steers
+    prefer Cria Casa
+    prefer Novillos Isla Monte
+    2026-10-03 open Casa Isla
+    """
+  expected = """
+    Season 2026-10-01 to 2026-10-05, with 12.0 mm of rain
+    As of the end of 2026-10-05; last rain reading 2026-10-02
+    Cattle: 100 cows, 60 steers
 
-      Grass, in kg of dry matter a hectare
-      Pasture   Old   New  Difference
-      Bajo      675   675           0
-      Cerro     655   655           0
-      Piquete  1600  1600           0
-      Casa     1600  1600           0
-      Monte    1600  1600           0
-      Fondo    1900  1900           0
+    Grass, in kg of dry matter a hectare
+    Pasture   Old   New  Difference
+    Bajo      675   675           0
+    Cerro     655   655           0
+    Casa     1600  1600           0
+    Isla     1600  1600           0
+    Monte    1600  1600           0
+    Fondo    1900  1900           0
 
-      Rest, in days
-      Pasture  Book  Grazed  kg/ha  Rested  Owed  Ready
-      Bajo     old   light     250       0    30  in use
-               new   light     250       0    30  in use
-      Cerro    old   light     270       0    30  in use
-               new   light     270       0    30  in use
-      Piquete  old   -           0       5     0  now
-               new   -           0       5     0  now
-      Casa     old   -           0       5     0  now
-               new   -           0       5     0  now
-      Monte    old   -           0       5     0  now
-               new   -           0       5     0  now
-      Fondo    old   -           0       5     0  now
-               new   -           0       5     0  now
+    Rest, in days
+    Pasture  Book  Grazed  kg/ha  Rested  Owed  Ready
+    Bajo     old   light     250       0    30  in use
+             new   light     250       0    30  in use
+    Cerro    old   light     270       0    30  in use
+             new   light     270       0    30  in use
+    Casa     old   -           0       5     0  now
+             new   -           0       5     0  now
+    Isla     old   -           0       5     0  now
+             new   -           0       5     0  now
+    Monte    old   -           0       5     0  now
+             new   -           0       5     0  now
+    Fondo    old   -           0       5     0  now
+             new   -           0       5     0  now
 
-      Next moves (follow the new book)
-      Herd      Book  In     Cattle     Next move
-      Cria      old   Bajo   100 cows   move to Casa
-                new   Bajo   100 cows   move to Casa
-      Novillos  old   Cerro  60 steers  move to Fondo
-                new   Cerro  60 steers  move to Fondo
+    Next moves (follow the new book)
+    Herd      Book  In     Cattle     Next move
+    Cria      old   Bajo   100 cows   move to Fondo
+              new   Bajo   100 cows   move to Casa
+    Novillos  old   Cerro  60 steers  move to Isla
+              new   Cerro  60 steers  move to Monte
 
-      The old book missed nothing.
-      """
-    expect compare(book_text, light_shower) == CommandResult { stdout: "{expected}\n" }
-  })
+    What the old book missed
+    line 12  2026-10-03  open Casa Isla  it knows nothing of gates
+    """
+  expect compare(book_text, light_shower) == CommandResult { stdout: "{expected}\n" }
 }
 
-test "a preference takes nothing from a hungrier herd, and moves none that would stay"
-    with scenarios {
-  with_tool(() => {
-    book_text = """
-      season 2026-10-01 to 2026-10-05
-      pasture Bajo 20 ha 850 kg/ha rest 30
-      pasture Cerro 10 ha 850 kg/ha rest 30
-      pasture Tajamar 20 ha 1600 kg/ha rest 30
-      pasture Casa 30 ha 1500 kg/ha rest 30
-      pasture Monte 40 ha 1500 kg/ha rest 30
-      pasture Isla 50 ha 1500 kg/ha rest 30
-      pasture Fondo 80 ha 1800 kg/ha rest 30
-      herd Cria in Bajo 100 cows
-      herd Novillos in Cerro 60 steers
-      herd Toros in Tajamar 5 bulls
-      prefer Novillos Fondo Casa
-      prefer Toros Monte
-      """
-    expected = """
-      Season 2026-10-01 to 2026-10-05, with 12.0 mm of rain
-      As of the end of 2026-10-05; last rain reading 2026-10-02
-      Cattle: 100 cows, 5 bulls, 60 steers
+test "a preference goes with the name, wherever its line is" {
+  book_text = """
+    season 2026-10-01 to 2026-10-05
+    pasture Bajo 20 ha 850 kg/ha rest 30
+    pasture Cerro 10 ha 850 kg/ha rest 30
+    pasture Casa 30 ha 1500 kg/ha rest 30
+    pasture Monte 40 ha 1500 kg/ha rest 30
+    pasture Isla 50 ha 1500 kg/ha rest 30
+    pasture Fondo 80 ha 1800 kg/ha rest 30
+    prefer Destete Casa
+    prefer Invernada Fondo
+    prefer Cria Monte Isla
+    herd Cria in Bajo 100 cows 20 heifers 60 calves
+    2026-10-02 bought Invernada in Cerro 40 steers
+    2026-10-03 split Destete from Cria 60 calves
+    2026-10-03 split Vaquillonas from Cria 20 heifers
+    2026-10-04 sold Invernada 40 steers
+    """
+  expected = """
+    Season 2026-10-01 to 2026-10-05, with 12.0 mm of rain
+    As of the end of 2026-10-05; last rain reading 2026-10-02
+    Cattle: 100 cows, 20 heifers, 60 calves
 
-      Grass, in kg of dry matter a hectare
-      Pasture   Old   New  Difference
-      Bajo      675   675           0
-      Cerro     655   655           0
-      Tajamar  1685  1685           0
-      Casa     1600  1600           0
-      Monte    1600  1600           0
-      Isla     1600  1600           0
-      Fondo    1900  1900           0
+    Stock, in head
+    Class    Opening  Born  Bought  Sold  Died  Class in  Class out  Closing  Old book
+    cows         100     0       0     0     0         0          0      100       100
+    steers         0     0      40    40     0         0          0        0         0
+    heifers       20     0       0     0     0         0          0       20        20
+    calves        60     0       0     0     0         0          0       60        60
+    total        180     0      40    40     0         0          0      180       180
 
-      Rest, in days
-      Pasture  Book  Grazed  kg/ha  Rested  Owed  Ready
-      Bajo     old   light     250       0    30  in use
-               new   light     250       0    30  in use
-      Cerro    old   light     270       0    30  in use
-               new   light     270       0    30  in use
-      Tajamar  old   light      15       0    30  in use
-               new   light      15       0    30  in use
-      Casa     old   -           0       5     0  now
-               new   -           0       5     0  now
-      Monte    old   -           0       5     0  now
-               new   -           0       5     0  now
-      Isla     old   -           0       5     0  now
-               new   -           0       5     0  now
-      Fondo    old   -           0       5     0  now
-               new   -           0       5     0  now
+    Grass, in kg of dry matter a hectare
+    Pasture   Old   New  Difference
+    Bajo      578   578           0
+    Cerro     857   857           0
+    Casa     1600  1600           0
+    Monte    1600  1600           0
+    Isla     1600  1600           0
+    Fondo    1900  1900           0
 
-      Next moves (follow the new book)
-      Herd      Book  In       Cattle     Next move
-      Cria      old   Bajo     100 cows   move to Fondo
-                new   Bajo     100 cows   move to Fondo
-      Novillos  old   Cerro    60 steers  move to Casa
-                new   Cerro    60 steers  move to Casa
-      Toros     old   Tajamar  5 bulls    stay
-                new   Tajamar  5 bulls    stay
+    Rest, in days
+    Pasture  Book  Grazed    kg/ha  Rested  Owed  Ready
+    Bajo     old   moderate    345       0    45  in use
+             new   moderate    345       0    45  in use
+    Cerro    old   light        72       1    29  2026-11-04
+             new   light        72       1    29  2026-11-04
+    Casa     old   -             0       5     0  now
+             new   -             0       5     0  now
+    Monte    old   -             0       5     0  now
+             new   -             0       5     0  now
+    Isla     old   -             0       5     0  now
+             new   -             0       5     0  now
+    Fondo    old   -             0       5     0  now
+             new   -             0       5     0  now
 
-      The old book missed nothing.
-      """
-    expect compare(book_text, light_shower) == CommandResult { stdout: "{expected}\n" }
-  })
+    Next moves (follow the new book)
+    Herd         Book  In    Cattle      Next move
+    Cria         old   Bajo  100 cows    move to Monte
+                 new   Bajo  100 cows    move to Monte
+    Destete      old   Bajo  60 calves   move to Casa
+                 new   Bajo  60 calves   move to Casa
+    Vaquillonas  old   Bajo  20 heifers  move to Fondo
+                 new   Bajo  20 heifers  move to Fondo
+
+    The old book missed nothing.
+    """
+  expect compare(book_text, light_shower) == CommandResult { stdout: "{expected}\n" }
 }
 
-test "only the new book follows a preference through an open gate" with scenarios {
-  with_tool(() => {
-    book_text = """
-      season 2026-10-01 to 2026-10-05
-      pasture Bajo 20 ha 850 kg/ha rest 30
-      pasture Cerro 10 ha 850 kg/ha rest 30
-      pasture Casa 6 ha 1500 kg/ha rest 30
-      pasture Isla 7 ha 1500 kg/ha rest 30
-      pasture Monte 40 ha 1500 kg/ha rest 30
-      pasture Fondo 80 ha 1800 kg/ha rest 30
-      herd Cria in Bajo 100 cows
-      herd Novillos in Cerro 60 steers
-      prefer Cria Casa
-      prefer Novillos Isla Monte
-      2026-10-03 open Casa Isla
-      """
-    expected = """
-      Season 2026-10-01 to 2026-10-05, with 12.0 mm of rain
-      As of the end of 2026-10-05; last rain reading 2026-10-02
-      Cattle: 100 cows, 60 steers
+test "a preferred pasture that's owed rest is never printed as a move" {
+  opening = """
+    season 2026-10-01 to 2026-10-05
+    pasture Bajo 20 ha 850 kg/ha rest 30
+    pasture Casa 30 ha 1500 kg/ha rest 30 owed 6
+    pasture Isla 30 ha 1500 kg/ha rest 30
+    pasture Monte 40 ha 1500 kg/ha rest 30
+    pasture Fondo 80 ha 1800 kg/ha rest 30
+    herd Cria in Bajo 100 cows
+    prefer Cria Casa Isla Monte
+    """
+  closed = report_lines(opening)
+  expect closed.has("Cria old Bajo 100 cows move to Isla")
+    and closed.has("new Bajo 100 cows move to Isla")
 
-      Grass, in kg of dry matter a hectare
-      Pasture   Old   New  Difference
-      Bajo      675   675           0
-      Cerro     655   655           0
-      Casa     1600  1600           0
-      Isla     1600  1600           0
-      Monte    1600  1600           0
-      Fondo    1900  1900           0
-
-      Rest, in days
-      Pasture  Book  Grazed  kg/ha  Rested  Owed  Ready
-      Bajo     old   light     250       0    30  in use
-               new   light     250       0    30  in use
-      Cerro    old   light     270       0    30  in use
-               new   light     270       0    30  in use
-      Casa     old   -           0       5     0  now
-               new   -           0       5     0  now
-      Isla     old   -           0       5     0  now
-               new   -           0       5     0  now
-      Monte    old   -           0       5     0  now
-               new   -           0       5     0  now
-      Fondo    old   -           0       5     0  now
-               new   -           0       5     0  now
-
-      Next moves (follow the new book)
-      Herd      Book  In     Cattle     Next move
-      Cria      old   Bajo   100 cows   move to Fondo
-                new   Bajo   100 cows   move to Casa
-      Novillos  old   Cerro  60 steers  move to Isla
-                new   Cerro  60 steers  move to Monte
-
-      What the old book missed
-      line 12  2026-10-03  open Casa Isla  it knows nothing of gates
-      """
-    expect compare(book_text, light_shower) == CommandResult { stdout: "{expected}\n" }
-  })
+  opened = report_lines("{opening}\n2026-10-03 open Casa Isla")
+  expect opened.has("Cria old Bajo 100 cows Isla? NO: it's open to Casa, which is owed rest")
+  expect opened.has("new Bajo 100 cows move to Monte")
 }
 
-test "a preference goes with the name, wherever its line is" with scenarios {
-  with_tool(() => {
-    book_text = """
-      season 2026-10-01 to 2026-10-05
-      pasture Bajo 20 ha 850 kg/ha rest 30
-      pasture Cerro 10 ha 850 kg/ha rest 30
-      pasture Casa 30 ha 1500 kg/ha rest 30
-      pasture Monte 40 ha 1500 kg/ha rest 30
-      pasture Isla 50 ha 1500 kg/ha rest 30
-      pasture Fondo 80 ha 1800 kg/ha rest 30
-      prefer Destete Casa
-      prefer Invernada Fondo
-      prefer Cria Monte Isla
-      herd Cria in Bajo 100 cows 20 heifers 60 calves
-      2026-10-02 bought Invernada in Cerro 40 steers
-      2026-10-03 split Destete from Cria 60 calves
-      2026-10-03 split Vaquillonas from Cria 20 heifers
-      2026-10-04 sold Invernada 40 steers
-      """
-    expected = """
-      Season 2026-10-01 to 2026-10-05, with 12.0 mm of rain
-      As of the end of 2026-10-05; last rain reading 2026-10-02
-      Cattle: 100 cows, 20 heifers, 60 calves
-
-      Stock, in head
-      Class    Opening  Born  Bought  Sold  Died  Class in  Class out  Closing  Old book
-      cows         100     0       0     0     0         0          0      100       100
-      steers         0     0      40    40     0         0          0        0         0
-      heifers       20     0       0     0     0         0          0       20        20
-      calves        60     0       0     0     0         0          0       60        60
-      total        180     0      40    40     0         0          0      180       180
-
-      Grass, in kg of dry matter a hectare
-      Pasture   Old   New  Difference
-      Bajo      578   578           0
-      Cerro     857   857           0
-      Casa     1600  1600           0
-      Monte    1600  1600           0
-      Isla     1600  1600           0
-      Fondo    1900  1900           0
-
-      Rest, in days
-      Pasture  Book  Grazed    kg/ha  Rested  Owed  Ready
-      Bajo     old   moderate    345       0    45  in use
-               new   moderate    345       0    45  in use
-      Cerro    old   light        72       1    29  2026-11-04
-               new   light        72       1    29  2026-11-04
-      Casa     old   -             0       5     0  now
-               new   -             0       5     0  now
-      Monte    old   -             0       5     0  now
-               new   -             0       5     0  now
-      Isla     old   -             0       5     0  now
-               new   -             0       5     0  now
-      Fondo    old   -             0       5     0  now
-               new   -             0       5     0  now
-
-      Next moves (follow the new book)
-      Herd         Book  In    Cattle      Next move
-      Cria         old   Bajo  100 cows    move to Monte
-                   new   Bajo  100 cows    move to Monte
-      Destete      old   Bajo  60 calves   move to Casa
-                   new   Bajo  60 calves   move to Casa
-      Vaquillonas  old   Bajo  20 heifers  move to Fondo
-                   new   Bajo  20 heifers  move to Fondo
-
-      The old book missed nothing.
-      """
-    expect compare(book_text, light_shower) == CommandResult { stdout: "{expected}\n" }
-  })
-}
-
-test "a preferred pasture that's owed rest is never printed as a move" with scenarios {
-  with_tool(() => {
-    opening = """
-      season 2026-10-01 to 2026-10-05
-      pasture Bajo 20 ha 850 kg/ha rest 30
-      pasture Casa 30 ha 1500 kg/ha rest 30 owed 6
-      pasture Isla 30 ha 1500 kg/ha rest 30
-      pasture Monte 40 ha 1500 kg/ha rest 30
-      pasture Fondo 80 ha 1800 kg/ha rest 30
-      herd Cria in Bajo 100 cows
-      prefer Cria Casa Isla Monte
-      """
-    closed = report_lines(opening)
-    expect closed.has("Cria old Bajo 100 cows move to Isla")
-      and closed.has("new Bajo 100 cows move to Isla")
-
-    opened = report_lines("{opening}\n2026-10-03 open Casa Isla")
-    expect opened.has("Cria old Bajo 100 cows Isla? NO: it's open to Casa, which is owed rest")
-    expect opened.has("new Bajo 100 cows move to Monte")
-  })
-}
-
-fn refused(exit_code: u8, message: Str) -> CommandResult {
-  CommandResult { exit_code, stderr: "herds: {message}\n" }
-}
-
-test "bad input is named, and nothing is printed" with scenarios {
-  with_tool(() => {
-    expect compare("{small_ranch}\n2026-10-02 move Cria to Z")
-      == refused(1, "book: line 6: no pasture named Z is listed above this line")
-    expect compare("{small_ranch}\n2026-10-02 split Lote from Cria 31 cows")
-      == refused(1, "book: line 6: Cria has only 30 cows on that day")
-    expect compare("{small_ranch}\n2026-10-02 split Lote from Cria 30 cows")
-      == refused(1, "book: line 6: the split would leave no cattle in Cria")
-    expect compare("{small_ranch}\n2026-10-02 split Cria from Cria 1 cow")
-      == refused(1, "book: line 6: there's already a herd named Cria on that day")
-    expect compare("{small_ranch}\n2026-10-02 mix Cria into Cria")
-      == refused(1, "book: line 6: Cria can't be mixed into itself")
-    expect compare(small_ranch, "date,mm\n2026-10-02,1\n2026-10-02,2")
-      == refused(1, "rain: 2026-10-02 is listed twice")
-    expect run_command("book missing") == refused(2, "\"missing\": no such file or folder")
-    expect run_command("book").exit_code == 2
-  })
+test "bad input is named, and nothing is printed" {
+  expect compare("{small_ranch}\n2026-10-02 move Cria to Z")
+    == refused(1, "book: line 6: no pasture named Z is listed above this line")
+  expect compare("{small_ranch}\n2026-10-02 split Lote from Cria 31 cows")
+    == refused(1, "book: line 6: Cria has only 30 cows on that day")
+  expect compare("{small_ranch}\n2026-10-02 split Lote from Cria 30 cows")
+    == refused(1, "book: line 6: the split would leave no cattle in Cria")
+  expect compare("{small_ranch}\n2026-10-02 split Cria from Cria 1 cow")
+    == refused(1, "book: line 6: there's already a herd named Cria on that day")
+  expect compare("{small_ranch}\n2026-10-02 mix Cria into Cria")
+    == refused(1, "book: line 6: Cria can't be mixed into itself")
+  expect compare(small_ranch, "date,mm\n2026-10-02,1\n2026-10-02,2")
+    == refused(1, "rain: 2026-10-02 is listed twice")
+  expect run_herds("book missing", small_ranch, "")
+    == refused(2, "\"missing\": no such file or folder")
+  expect run_herds("book", small_ranch, "").exit_code == 2
 }
 
 // These lines begin at the book's fourth.
@@ -765,96 +706,79 @@ fn refusal_of(lines: [Text]) -> CommandResult {
   compare("{opening}\n{lines.join("\n")}", one_shower)
 }
 
-test "a change of stock that can't have happened is refused, with its line" with scenarios {
-  with_tool(() => {
-    steers = "herd Novillos in Bajo 10 steers"
-    expect refusal_of([
-      steers,
-      "2026-10-06 bought Novillos 20 steers",
-      "2026-10-05 sold Novillos 15 steers entered 2026-10-08",
-    ]) == refused(1, "book: line 6: Novillos has only 10 steers on that day")
-    expect refusal_of([
-      "herd Cria in Bajo 10 cows 2 bulls",
-      "2026-10-04 sold Cria 10 cows",
-      "2026-10-04 born Cria 3 calves",
-    ]) == refused(1, "book: line 6: Cria has no cow or heifer on that day")
-    expect refusal_of([
-      steers,
-      "2026-10-04 sold Novillos 10 steers",
-      "2026-10-05 bought Novillos 12 steers",
-    ]) == refused(1, "book: line 6: there's no herd named Novillos on that day")
-    expect refusal_of([steers, "2026-10-04 reclass Novillos 4 steers as cows"])
-      == refused(1, "book: line 5: steers can't become cows")
-    expect refusal_of([steers, "2026-10-04 bought Novillos in Cerro 1 steer"])
-      == refused(1, "book: line 5: there's already a herd named Novillos on that day")
-  })
+test "a change of stock that can't have happened is refused, with its line" {
+  steers = "herd Novillos in Bajo 10 steers"
+  expect refusal_of([
+    steers,
+    "2026-10-06 bought Novillos 20 steers",
+    "2026-10-05 sold Novillos 15 steers entered 2026-10-08",
+  ]) == refused(1, "book: line 6: Novillos has only 10 steers on that day")
+  expect refusal_of([
+    "herd Cria in Bajo 10 cows 2 bulls",
+    "2026-10-04 sold Cria 10 cows",
+    "2026-10-04 born Cria 3 calves",
+  ]) == refused(1, "book: line 6: Cria has no cow or heifer on that day")
+  expect refusal_of([
+    steers,
+    "2026-10-04 sold Novillos 10 steers",
+    "2026-10-05 bought Novillos 12 steers",
+  ]) == refused(1, "book: line 6: there's no herd named Novillos on that day")
+  expect refusal_of([steers, "2026-10-04 reclass Novillos 4 steers as cows"])
+    == refused(1, "book: line 5: steers can't become cows")
+  expect refusal_of([steers, "2026-10-04 bought Novillos in Cerro 1 steer"])
+    == refused(1, "book: line 5: there's already a herd named Novillos on that day")
 }
 
-test "a wrong preference is refused, with its line" with scenarios {
-  with_tool(() => {
-    opening = """
-      season 2026-10-01 to 2026-10-05
-      pasture Bajo 20 ha 850 kg/ha rest 30
-      pasture Casa 30 ha 1500 kg/ha rest 30
-      pasture Fondo 80 ha 1800 kg/ha rest 30
-      herd Cria in Bajo 100 cows
-      """
-    death = "2026-10-03 died Cria 1 cow"
-    expect compare("{opening}\nprefer Cría Casa\n{death}", light_shower)
-      == refused(1, "book: line 6: nothing in the book starts a herd named Cría")
-    expect compare("{opening}\n{death}\nprefer Cria Casa Monte", light_shower)
-      == refused(1, "book: line 7: no pasture named Monte is listed above this line")
-    expect compare("{opening}\nprefer Cria Casa\n\nprefer Cria Fondo", light_shower)
-      == refused(1, "book: line 8: Cria already has a `prefer` line")
-  })
+test "a wrong preference is refused, with its line" {
+  opening = """
+    season 2026-10-01 to 2026-10-05
+    pasture Bajo 20 ha 850 kg/ha rest 30
+    pasture Casa 30 ha 1500 kg/ha rest 30
+    pasture Fondo 80 ha 1800 kg/ha rest 30
+    herd Cria in Bajo 100 cows
+    """
+  death = "2026-10-03 died Cria 1 cow"
+  expect compare("{opening}\nprefer Cría Casa\n{death}", light_shower)
+    == refused(1, "book: line 6: nothing in the book starts a herd named Cría")
+  expect compare("{opening}\n{death}\nprefer Cria Casa Monte", light_shower)
+    == refused(1, "book: line 7: no pasture named Monte is listed above this line")
+  expect compare("{opening}\nprefer Cria Casa\n\nprefer Cria Fondo", light_shower)
+    == refused(1, "book: line 8: Cria already has a `prefer` line")
 }
 
-fn no_reading(first: Str, last: Str) -> CommandResult {
-  remedy = "check the season's dates, or list dry days with 0"
-  refused(1, "rain: no reading from {first} to {last}; {remedy}")
+test "last year's rain isn't read as a drought" {
+  expect compare(spring_book, spring_rain.replace("2026", "2025"))
+    == no_reading("2026-09-01", "2026-11-30")
 }
 
-test "last year's rain isn't read as a drought" with scenarios {
-  with_tool(() => {
-    expect compare(spring_book, spring_rain.replace("2026", "2025"))
-      == no_reading("2026-09-01", "2026-11-30")
-  })
+test "a rain record that stops early isn't read as a drought" {
+  expect compare(spring_book, "date,mm\n2026-09-04,22\n2026-09-13,8.5\n2026-09-22,41\n")
+    == no_reading("2026-09-23", "2026-11-30")
 }
 
-test "a rain record that stops early isn't read as a drought" with scenarios {
-  with_tool(() => {
-    expect compare(spring_book, "date,mm\n2026-09-04,22\n2026-09-13,8.5\n2026-09-22,41\n")
-      == no_reading("2026-09-23", "2026-11-30")
-  })
+test "a season whose last year is mistyped isn't replayed" {
+  for last in ["2027-11-30", "2062-11-30", "9026-11-30"] {
+    expect compare(spring_book.replace("to 2026-11-30", "to {last}"), spring_rain)
+      == no_reading("2026-11-22", last)
+  }
+
+  expect Soil.grow never called and OldBook.replay_season never called
 }
 
-test "a season whose last year is mistyped isn't replayed" with scenarios {
-  with_tool(() => {
-    for last in ["2027-11-30", "2062-11-30", "9026-11-30"] {
-      expect compare(spring_book.replace("to 2026-11-30", "to {last}"), spring_rain)
-        == no_reading("2026-11-22", last)
-    }
+test "a bad line or a repeated date is reported before a gap in the rain" {
+  last_year = "date,mm\n2025-10-02,1\n"
+  expect compare("{small_ranch}\n2026-10-02 move Cria to Z", last_year)
+    == refused(1, "book: line 6: no pasture named Z is listed above this line")
+  expect compare("{small_ranch}\nprefer Lote B", last_year)
+    == refused(1, "book: line 6: nothing in the book starts a herd named Lote")
+  expect compare(small_ranch, "{last_year}2025-10-03,-1")
+    == refused(1, "rain: mm: has to be from 0 to 2000, on line 3")
+  expect compare(small_ranch, "{last_year}2025-10-02,1")
+    == refused(1, "rain: 2025-10-02 is listed twice")
 
-    expect Soil.grow never called and OldBook.replay_season never called
-  })
-}
-
-test "a bad line or a repeated date is reported before a gap in the rain" with scenarios {
-  with_tool(() => {
-    last_year = "date,mm\n2025-10-02,1\n"
-    expect compare("{small_ranch}\n2026-10-02 move Cria to Z", last_year)
-      == refused(1, "book: line 6: no pasture named Z is listed above this line")
-    expect compare("{small_ranch}\nprefer Lote B", last_year)
-      == refused(1, "book: line 6: nothing in the book starts a herd named Lote")
-    expect compare(small_ranch, "{last_year}2025-10-03,-1")
-      == refused(1, "rain: mm: has to be from 0 to 2000, on line 3")
-    expect compare(small_ranch, "{last_year}2025-10-02,1")
-      == refused(1, "rain: 2025-10-02 is listed twice")
-
-    // This line can be read. Only a replay would show that it can't have happened.
-    expect compare("{small_ranch}\n2026-10-02 close A B", last_year)
-      == no_reading("2026-10-01", "2026-10-20")
-  })
+  // This line can be read. Only a replay would show that it can't have happened.
+  expect compare("{small_ranch}\n2026-10-02 close A B", last_year)
+    == no_reading("2026-10-01", "2026-10-20")
 }
 
 fn from_september_to(last: Str) -> Text {
@@ -866,89 +790,81 @@ fn from_september_to(last: Str) -> Text {
     """
 }
 
-test "31 days without a reading are refused, and so is another year's file" with scenarios {
-  with_tool(() => {
-    unsorted = "date,mm\n2026-12-20,14\n2026-09-10,25\n2026-10-12,0\n"
-    expect compare(from_september_to("2026-12-31"), unsorted)
-      == no_reading("2026-09-11", "2026-10-11")
-    expect compare(from_september_to("2026-10-10"), "date,mm\n2026-08-31,20\n2026-10-02,12\n")
-      == no_reading("2026-09-01", "2026-10-01")
-    expect compare(from_september_to("2026-09-10"), "date,mm\n2025-09-04,22\n")
-      == no_reading("2026-09-01", "2026-09-10")
-  })
+test "31 days without a reading are refused, and so is another year's file" {
+  unsorted = "date,mm\n2026-12-20,14\n2026-09-10,25\n2026-10-12,0\n"
+  expect compare(from_september_to("2026-12-31"), unsorted)
+    == no_reading("2026-09-11", "2026-10-11")
+  expect compare(from_september_to("2026-10-10"), "date,mm\n2026-08-31,20\n2026-10-02,12\n")
+    == no_reading("2026-09-01", "2026-10-01")
+  expect compare(from_september_to("2026-09-10"), "date,mm\n2025-09-04,22\n")
+    == no_reading("2026-09-01", "2026-09-10")
 }
 
-test "a drought is reported if a 0 follows every thirty days without a reading" with scenarios {
-  with_tool(() => {
-    expected = """
-      Season 2026-09-01 to 2026-12-01, with 0.0 mm of rain
-      As of the end of 2026-12-01; last rain reading 2026-11-01; 1 outside the season
-      Cattle: 80 cows
+test "a drought is reported if a 0 follows every thirty days without a reading" {
+  expected = """
+    Season 2026-09-01 to 2026-12-01, with 0.0 mm of rain
+    As of the end of 2026-12-01; last rain reading 2026-11-01; 1 outside the season
+    Cattle: 80 cows
 
-      Grass, in kg of dry matter a hectare
-      Pasture   Old   New  Difference
-      Bajo      967   967           0
-      Cerro    1485  1485           0
+    Grass, in kg of dry matter a hectare
+    Pasture   Old   New  Difference
+    Bajo      967   967           0
+    Cerro    1485  1485           0
 
-      Rest, in days
-      Pasture  Book  Grazed  kg/ha  Rested  Owed  Ready
-      Bajo     old   hard      817       0    60  in use
-               new   hard      817       0    60  in use
-      Cerro    old   -           0      92     0  now
-               new   -           0      92     0  now
+    Rest, in days
+    Pasture  Book  Grazed  kg/ha  Rested  Owed  Ready
+    Bajo     old   hard      817       0    60  in use
+             new   hard      817       0    60  in use
+    Cerro    old   -           0      92     0  now
+             new   -           0      92     0  now
 
-      Next moves (follow the new book)
-      Herd  Book  In    Cattle   Next move
-      Cria  old   Bajo  80 cows  move to Cerro
-            new   Bajo  80 cows  move to Cerro
+    Next moves (follow the new book)
+    Herd  Book  In    Cattle   Next move
+    Cria  old   Bajo  80 cows  move to Cerro
+          new   Bajo  80 cows  move to Cerro
 
-      The old book missed nothing.
-      """
-    drought = "date,mm\n2026-11-01,0\n2026-06-10,40\n2026-10-01,0\n"
-    expect compare(from_september_to("2026-12-01"), drought)
-      == CommandResult { stdout: "{expected}\n" }
-  })
+    The old book missed nothing.
+    """
+  drought = "date,mm\n2026-11-01,0\n2026-06-10,40\n2026-10-01,0\n"
+  expect compare(from_september_to("2026-12-01"), drought)
+    == CommandResult { stdout: "{expected}\n" }
 }
 
-test "a rain file with only its heading will do for thirty days" with scenarios {
-  with_tool(() => {
-    expected = """
-      Season 2026-09-01 to 2026-09-30, with 0.0 mm of rain
-      As of the end of 2026-09-30; no rain reading
-      Cattle: 80 cows
+test "a rain file with only its heading will do for thirty days" {
+  expected = """
+    Season 2026-09-01 to 2026-09-30, with 0.0 mm of rain
+    As of the end of 2026-09-30; no rain reading
+    Cattle: 80 cows
 
-      Grass, in kg of dry matter a hectare
-      Pasture   Old   New  Difference
-      Bajo     1453  1453           0
-      Cerro    1419  1419           0
+    Grass, in kg of dry matter a hectare
+    Pasture   Old   New  Difference
+    Bajo     1453  1453           0
+    Cerro    1419  1419           0
 
-      Rest, in days
-      Pasture  Book  Grazed  kg/ha  Rested  Owed  Ready
-      Bajo     old   light     266       0    30  in use
-               new   light     266       0    30  in use
-      Cerro    old   -           0      30     0  now
-               new   -           0      30     0  now
+    Rest, in days
+    Pasture  Book  Grazed  kg/ha  Rested  Owed  Ready
+    Bajo     old   light     266       0    30  in use
+             new   light     266       0    30  in use
+    Cerro    old   -           0      30     0  now
+             new   -           0      30     0  now
 
-      Next moves (follow the new book)
-      Herd  Book  In    Cattle   Next move
-      Cria  old   Bajo  80 cows  stay
-            new   Bajo  80 cows  stay
+    Next moves (follow the new book)
+    Herd  Book  In    Cattle   Next move
+    Cria  old   Bajo  80 cows  stay
+          new   Bajo  80 cows  stay
 
-      The old book missed nothing.
-      """
-    expect compare(from_september_to("2026-09-30"), "date,mm\n")
-      == CommandResult { stdout: "{expected}\n" }
-  })
+    The old book missed nothing.
+    """
+  expect compare(from_september_to("2026-09-30"), "date,mm\n")
+    == CommandResult { stdout: "{expected}\n" }
 }
 
-test "an error in Python ends the run, and nothing is printed" with scenarios {
-  with_tool(() => {
-    OldBook.replay_season.answer_next(glue.LibraryError { message: "boom" })
-    expect compare(small_ranch) == refused(4, "the old book failed: boom")
+test "an error in Python ends the run, and nothing is printed" {
+  OldBook.replay_season.answer_next(glue.LibraryError { message: "boom" })
+  expect compare(small_ranch) == refused(4, "the old book failed: boom")
 
-    Soil.grow.answer_next(glue.LibraryError { message: "no growth" })
-    expect compare(small_ranch) == refused(4, "the old book failed: no growth")
-  })
+  Soil.grow.answer_next(glue.LibraryError { message: "no growth" })
+  expect compare(small_ranch) == refused(4, "the old book failed: no growth")
 }
 
 const december_book = """
@@ -958,21 +874,17 @@ const december_book = """
   herd Cria in Bajo 150 cows
   """
 
-test "a reading whose year is mistyped shows as outside the season" with scenarios {
-  with_tool(() => {
-    printed = compare(december_book, "date,mm\n2026-12-01,0\n2025-12-08,80\n2026-12-20,60\n").stdout
-    expect printed.lines()[1]
-      == "As of the end of 2026-12-31; last rain reading 2026-12-20; 1 outside the season"
-  })
+test "a reading whose year is mistyped shows as outside the season" {
+  printed = compare(december_book, "date,mm\n2026-12-01,0\n2025-12-08,80\n2026-12-20,60\n").stdout
+  expect printed.lines()[1]
+    == "As of the end of 2026-12-31; last rain reading 2026-12-20; 1 outside the season"
 }
 
-test "the report says which day it means by now" with scenarios {
-  with_tool(() => {
-    january = "season 2027-01-01 to 2027-01-31\npasture Casa 50 ha 1500 kg/ha rest 30 owed 30"
-    lines = compare(january, "date,mm\n2027-01-05,10\n").stdout.lines()
-    expect lines.count(line => line.ends_with(" now")) == 2
-    expect lines[1] == "As of the end of 2027-01-31; last rain reading 2027-01-05"
-  })
+test "the report says which day it means by now" {
+  january = "season 2027-01-01 to 2027-01-31\npasture Casa 50 ha 1500 kg/ha rest 30 owed 30"
+  lines = compare(january, "date,mm\n2027-01-05,10\n").stdout.lines()
+  expect lines.count(line => line.ends_with(" now")) == 2
+  expect lines[1] == "As of the end of 2027-01-31; last rain reading 2027-01-05"
 }
 
 // A day from 2026-12-29 to 2027-01-05. There are few, so that readings often fall at a season's
@@ -986,7 +898,7 @@ fn date_at(offset: NearNewYear) -> Text {
 test "every report gives its last day, its last reading, and how many it left out" (
   ends: [NearNewYear; 2],
   listed: List<(NearNewYear, rain.Millimeters)>,
-) with scenarios {
+) {
   first = min(ends[0], ends[1])
   last = max(ends[0], ends[1])
   readings = Map.of_pairs(listed)
@@ -1003,55 +915,51 @@ test "every report gives its last day, its last reading, and how many it left ou
     expected += "; {readings.size - used.size} outside the season"
   }
 
-  with_tool(() => {
-    outcome = compare(
-      "season {date_at(first)} to {date_at(last)}",
-      "date,mm\n" + readings.map((day, mm) => "{date_at(day)},{mm}\n").join(""),
-    )
-    if used.is_empty() and not readings.is_empty() {
-      expect outcome == no_reading(date_at(first), date_at(last))
-    } else {
-      expect outcome.stdout.lines()[1] == expected
-    }
-  })
+  outcome = compare(
+    "season {date_at(first)} to {date_at(last)}",
+    "date,mm\n" + readings.map((day, mm) => "{date_at(day)},{mm}\n").join(""),
+  )
+  if used.is_empty() and not readings.is_empty() {
+    expect outcome == no_reading(date_at(first), date_at(last))
+  } else {
+    expect outcome.stdout.lines()[1] == expected
+  }
 }
 
-test "a new book remembers the grazing that it's opened with" with scenarios {
-  with_tool(() => {
-    book_text = """
-      season 2026-10-01 to 2026-11-30
-      pasture Bajo 100 ha 2136 kg/ha rest 30 owed 45 grazed 500
-      pasture Casa 100 ha 2613 kg/ha rest 30
-      herd Cria in Bajo 250 cows
-      2026-10-12 move Cria to Casa
-      """
-    expected = """
-      Season 2026-10-01 to 2026-11-30, with 130.0 mm of rain
-      As of the end of 2026-11-30; last rain reading 2026-11-10
-      Cattle: 250 cows
+test "a new book remembers the grazing that it's opened with" {
+  book_text = """
+    season 2026-10-01 to 2026-11-30
+    pasture Bajo 100 ha 2136 kg/ha rest 30 owed 45 grazed 500
+    pasture Casa 100 ha 2613 kg/ha rest 30
+    herd Cria in Bajo 250 cows
+    2026-10-12 move Cria to Casa
+    """
+  expected = """
+    Season 2026-10-01 to 2026-11-30, with 130.0 mm of rain
+    As of the end of 2026-11-30; last rain reading 2026-11-10
+    Cattle: 250 cows
 
-      Grass, in kg of dry matter a hectare
-      Pasture   Old   New  Difference
-      Bajo     2615  2615           0
-      Casa     1986  1986           0
+    Grass, in kg of dry matter a hectare
+    Pasture   Old   New  Difference
+    Bajo     2615  2615           0
+    Casa     1986  1986           0
 
-      Rest, in days
-      Pasture  Book  Grazed  kg/ha  Rested  Owed  Ready
-      Bajo     old   hard      775      49    11  2026-12-12
-               new   hard      775      49    11  2026-12-12
-      Casa     old   hard     1250       0    60  in use
-               new   hard     1250       0    60  in use
+    Rest, in days
+    Pasture  Book  Grazed  kg/ha  Rested  Owed  Ready
+    Bajo     old   hard      775      49    11  2026-12-12
+             new   hard      775      49    11  2026-12-12
+    Casa     old   hard     1250       0    60  in use
+             new   hard     1250       0    60  in use
 
-      Next moves (follow the new book)
-      Herd  Book  In    Cattle    Next move
-      Cria  old   Casa  250 cows  should move, but has nowhere to go
-            new   Casa  250 cows  should move, but has nowhere to go
+    Next moves (follow the new book)
+    Herd  Book  In    Cattle    Next move
+    Cria  old   Casa  250 cows  should move, but has nowhere to go
+          new   Casa  250 cows  should move, but has nowhere to go
 
-      The old book missed nothing.
-      """
-    rain_text = "date,mm\n2026-10-01,40\n2026-10-20,50\n2026-11-10,40\n"
-    expect compare(book_text, rain_text) == CommandResult { stdout: "{expected}\n" }
-  })
+    The old book missed nothing.
+    """
+  rain_text = "date,mm\n2026-10-01,40\n2026-10-20,50\n2026-11-10,40\n"
+  expect compare(book_text, rain_text) == CommandResult { stdout: "{expected}\n" }
 }
 
 // A cow's 10 kg is a whole number of kg a hectare in each, so the report rounds nothing away.
@@ -1060,8 +968,6 @@ const paddocks: List<(Text, Text)> = [("A", "0.5"), ("B", "2.5"), ("C", "10")]
 type Paddock = Int where 0 <= it <= 2
 type Cows = Int where 1 <= it <= 60
 type Nights = List<Paddock> where 1 <= it.size <= 8  // where the herd ends each day
-
-fn october(day: Int) -> Text { "2026-10-{day.zero_pad(2)}" }
 
 // Replays the nights from `first_day` on. Returns the words of the rest table from Grazed on, in
 // the old book's row and then the new one's, for each paddock.
@@ -1094,139 +1000,131 @@ test "a book that's opened from the last report ends as one long book would" (
   cows: Cows,
   earlier: Nights,
   later: Nights,
-) with scenarios {
-  with_tool(() => {
-    whole = rest_rows(1, ["", "", ""], cows, 0, earlier + later)
-    first = rest_rows(1, ["", "", ""], cows, 0, earlier)
-    carried = [first[1], first[3], first[5]].map(row => "owed {row[3]} grazed {row[1]}")
-    second = rest_rows(1 + earlier.size, carried, cows, earlier[earlier.size - 1], later)
+) {
+  whole = rest_rows(1, ["", "", ""], cows, 0, earlier + later)
+  first = rest_rows(1, ["", "", ""], cows, 0, earlier)
+  carried = [first[1], first[3], first[5]].map(row => "owed {row[3]} grazed {row[1]}")
+  second = rest_rows(1 + earlier.size, carried, cows, earlier[earlier.size - 1], later)
 
-    // Only Rested starts again.
-    for at, row in second {
-      expect row[..2] == whole[at][..2] and row[3..] == whole[at][3..]
-    }
-  })
+  // Only Rested starts again.
+  for at, row in second {
+    expect row[..2] == whole[at][..2] and row[3..] == whole[at][3..]
+  }
 }
 
-test "grazing that's carried over makes a move due, until a rest clears it" with scenarios {
-  with_tool(() => {
-    book_text = """
-      season 2026-10-01 to 2026-10-02
-      pasture Bajo 100 ha 1925 kg/ha rest 30 owed 60 grazed 750
-      pasture Casa 100 ha 1719 kg/ha rest 30 owed 2 grazed 900
-      pasture Cerro 42.5 ha 1500 kg/ha rest 30 owed 10 grazed 601
-      pasture Monte 20 ha 1500 kg/ha rest 30 owed 0 grazed 0
-      herd Cria in Bajo 250 cows
-      """
-    expected = """
-      Season 2026-10-01 to 2026-10-02, with 0.0 mm of rain
-      As of the end of 2026-10-02; no rain reading
-      Cattle: 250 cows
+test "grazing that's carried over makes a move due, until a rest clears it" {
+  book_text = """
+    season 2026-10-01 to 2026-10-02
+    pasture Bajo 100 ha 1925 kg/ha rest 30 owed 60 grazed 750
+    pasture Casa 100 ha 1719 kg/ha rest 30 owed 2 grazed 900
+    pasture Cerro 42.5 ha 1500 kg/ha rest 30 owed 10 grazed 601
+    pasture Monte 20 ha 1500 kg/ha rest 30 owed 0 grazed 0
+    herd Cria in Bajo 250 cows
+    """
+  expected = """
+    Season 2026-10-01 to 2026-10-02, with 0.0 mm of rain
+    As of the end of 2026-10-02; no rain reading
+    Cattle: 250 cows
 
-      Grass, in kg of dry matter a hectare
-      Pasture   Old   New  Difference
-      Bajo     1915  1915           0
-      Casa     1759  1759           0
-      Cerro    1540  1540           0
-      Monte    1540  1540           0
+    Grass, in kg of dry matter a hectare
+    Pasture   Old   New  Difference
+    Bajo     1915  1915           0
+    Casa     1759  1759           0
+    Cerro    1540  1540           0
+    Monte    1540  1540           0
 
-      Rest, in days
-      Pasture  Book  Grazed  kg/ha  Rested  Owed  Ready
-      Bajo     old   hard      800       0    60  in use
-               new   hard      800       0    60  in use
-      Casa     old   -           0       2     0  now
-               new   -           0       2     0  now
-      Cerro    old   hard      601       2     8  2026-10-11
-               new   hard      601       2     8  2026-10-11
-      Monte    old   -           0       2     0  now
-               new   -           0       2     0  now
+    Rest, in days
+    Pasture  Book  Grazed  kg/ha  Rested  Owed  Ready
+    Bajo     old   hard      800       0    60  in use
+             new   hard      800       0    60  in use
+    Casa     old   -           0       2     0  now
+             new   -           0       2     0  now
+    Cerro    old   hard      601       2     8  2026-10-11
+             new   hard      601       2     8  2026-10-11
+    Monte    old   -           0       2     0  now
+             new   -           0       2     0  now
 
-      Next moves (follow the new book)
-      Herd  Book  In    Cattle    Next move
-      Cria  old   Bajo  250 cows  move to Casa
-            new   Bajo  250 cows  move to Casa
+    Next moves (follow the new book)
+    Herd  Book  In    Cattle    Next move
+    Cria  old   Bajo  250 cows  move to Casa
+          new   Bajo  250 cows  move to Casa
 
-      The old book missed nothing.
-      """
-    rain_text = "date,mm\n"
-    expect compare(book_text, rain_text) == CommandResult { stdout: "{expected}\n" }
-  })
+    The old book missed nothing.
+    """
+  rain_text = "date,mm\n"
+  expect compare(book_text, rain_text) == CommandResult { stdout: "{expected}\n" }
 }
 
-test "grazing can't be carried over with no rest owed" with scenarios {
-  with_tool(() => {
-    book_text = """
-      season 2026-10-01 to 2026-10-02
-      pasture Bajo 100 ha 1925 kg/ha rest 30 owed 60 grazed 1000000
-      pasture Casa 100 ha 1719 kg/ha rest 30 owed 0 grazed 1
-      herd Cria in Bajo 250 cows
-      """
-    expect compare(book_text)
-      == refused(1, "book: line 3: a pasture that's owed no rest has no grazing to carry over")
-  })
+test "grazing can't be carried over with no rest owed" {
+  book_text = """
+    season 2026-10-01 to 2026-10-02
+    pasture Bajo 100 ha 1925 kg/ha rest 30 owed 60 grazed 1000000
+    pasture Casa 100 ha 1719 kg/ha rest 30 owed 0 grazed 1
+    herd Cria in Bajo 250 cows
+    """
+  expect compare(book_text)
+    == refused(1, "book: line 3: a pasture that's owed no rest has no grazing to carry over")
 }
 
-test "a late entry that overrules or repeats another is pointed out" with scenarios {
-  with_tool(() => {
-    book_text = """
-      season 2026-09-01 to 2026-09-30
-      pasture Bajo 50 ha 1500 kg/ha rest 30
-      pasture Casa 20 ha 1500 kg/ha rest 30
-      pasture Monte 80 ha 1500 kg/ha rest 30
-      herd Cria in Bajo 100 cows 4 bulls
-      2026-09-10 move Cria to Monte
-      2026-09-10 move Cria to Casa entered 2026-09-20
-      2026-09-12 sold Cria 20 cows 1 bull
-      2026-09-12 sold Cria 1 bulls 20 cows entered 2026-10-02
-      2026-09-12 sold Cria 19 cows entered 2026-09-20
-      2026-09-15 died Cria 1 cow
-      2026-09-15 died Cria 1 cow entered 2026-09-15
-      2026-09-16 died Cria 1 cow entered 2026-09-20
-      """
-    expected = """
-      Season 2026-09-01 to 2026-09-30, with 0.0 mm of rain
-      As of the end of 2026-09-30; last rain reading 2026-09-30
-      Cattle: 38 cows, 2 bulls
+test "a late entry that overrules or repeats another is pointed out" {
+  book_text = """
+    season 2026-09-01 to 2026-09-30
+    pasture Bajo 50 ha 1500 kg/ha rest 30
+    pasture Casa 20 ha 1500 kg/ha rest 30
+    pasture Monte 80 ha 1500 kg/ha rest 30
+    herd Cria in Bajo 100 cows 4 bulls
+    2026-09-10 move Cria to Monte
+    2026-09-10 move Cria to Casa entered 2026-09-20
+    2026-09-12 sold Cria 20 cows 1 bull
+    2026-09-12 sold Cria 1 bulls 20 cows entered 2026-10-02
+    2026-09-12 sold Cria 19 cows entered 2026-09-20
+    2026-09-15 died Cria 1 cow
+    2026-09-15 died Cria 1 cow entered 2026-09-15
+    2026-09-16 died Cria 1 cow entered 2026-09-20
+    """
+  expected = """
+    Season 2026-09-01 to 2026-09-30, with 0.0 mm of rain
+    As of the end of 2026-09-30; last rain reading 2026-09-30
+    Cattle: 38 cows, 2 bulls
 
-      Stock, in head
-      Class  Opening  Born  Bought  Sold  Died  Class in  Class out  Closing  Old book
-      cows       100     0       0    59     3         0          0       38        58
-      bulls        4     0       0     2     0         0          0        2         3
-      total      104     0       0    61     3         0          0       40        61
+    Stock, in head
+    Class  Opening  Born  Bought  Sold  Died  Class in  Class out  Closing  Old book
+    cows       100     0       0    59     3         0          0       38        58
+    bulls        4     0       0     2     0         0          0        2         3
+    total      104     0       0    61     3         0          0       40        61
 
-      Grass, in kg of dry matter a hectare
-      Pasture   Old   New  Difference
-      Bajo     1531  1531           0
-      Casa     1381  1226        -155
-      Monte    1611  1719        +108
+    Grass, in kg of dry matter a hectare
+    Pasture   Old   New  Difference
+    Bajo     1531  1531           0
+    Casa     1381  1226        -155
+    Monte    1611  1719        +108
 
-      Rest, in days
-      Pasture  Book  Grazed    kg/ha  Rested  Owed  Ready
-      Bajo     old   light       188      20    10  2026-10-11
-               new   light       188      20    10  2026-10-11
-      Casa     old   moderate    338       0    45  in use
-               new   moderate    493       0    45  in use
-      Monte    old   light       108      10    20  2026-10-21
-               new   -             0      20     0  now
+    Rest, in days
+    Pasture  Book  Grazed    kg/ha  Rested  Owed  Ready
+    Bajo     old   light       188      20    10  2026-10-11
+             new   light       188      20    10  2026-10-11
+    Casa     old   moderate    338       0    45  in use
+             new   moderate    493       0    45  in use
+    Monte    old   light       108      10    20  2026-10-21
+             new   -             0      20     0  now
 
-      Next moves (follow the new book)
-      Herd  Book  In    Cattle            Next move
-      Cria  old   Casa  58 cows, 3 bulls  stay
-            new   Casa  38 cows, 2 bulls  stay
+    Next moves (follow the new book)
+    Herd  Book  In    Cattle            Next move
+    Cria  old   Casa  58 cows, 3 bulls  stay
+          new   Casa  38 cows, 2 bulls  stay
 
-      What the old book missed
-      line 7   2026-09-10  move Cria to Casa  counted 10 days late
-      line 9   2026-09-12  sold Cria          entered after the season
-      line 10  2026-09-12  sold Cria          counted 8 days late
-      line 13  2026-09-16  died Cria          counted 4 days late
+    What the old book missed
+    line 7   2026-09-10  move Cria to Casa  counted 10 days late
+    line 9   2026-09-12  sold Cria          entered after the season
+    line 10  2026-09-12  sold Cria          counted 8 days late
+    line 13  2026-09-16  died Cria          counted 4 days late
 
-      Check these lines
-      line 7: counted after the same day's move on line 6
-      line 9: repeats line 8, and both are counted
-      """
-    rain_text = "date,mm\n2026-09-30,0\n"
-    expect compare(book_text, rain_text) == CommandResult { stdout: "{expected}\n" }
-  })
+    Check these lines
+    line 7: counted after the same day's move on line 6
+    line 9: repeats line 8, and both are counted
+    """
+  rain_text = "date,mm\n2026-09-30,0\n"
+  expect compare(book_text, rain_text) == CommandResult { stdout: "{expected}\n" }
 }
 
 type Verb = move | born | bought | sold | died | reclass | split
@@ -1265,7 +1163,7 @@ fn Deed.is_confused_with(self, other: Deed) -> Bool {
 
 test "a report ends with just the late lines that may overrule or double another" (
   jottings: Jottings,
-) with scenarios {
+) {
   var text = """
     season 2026-10-01 to 2026-10-03
     pasture A 10 ha 1500 kg/ha rest 30
@@ -1286,107 +1184,99 @@ test "a report ends with just the late lines that may overrule or double another
     }
   }
 
-  with_tool(() => {
-    outcome = compare(text)
-    expect outcome.exit_code == 0
-    if expected.is_empty() {
-      expect not outcome.stdout.contains("Check these lines")
-    } else {
-      expect outcome.stdout.ends_with("\n\nCheck these lines\n{expected}")
-    }
-  })
+  outcome = compare(text)
+  expect outcome.exit_code == 0
+  if expected.is_empty() {
+    expect not outcome.stdout.contains("Check these lines")
+  } else {
+    expect outcome.stdout.ends_with("\n\nCheck these lines\n{expected}")
+  }
 }
 
-test "ditto marks don't swallow a reading" with scenarios {
-  with_tool(() => {
-    rain_text = """
-      date,mm,by
-      2026-12-01,0,Juan
-      2026-12-05,0,"
-      2026-12-08,80,"
-      2026-12-20,60,Ana
-      """
-    expect compare(december_book, rain_text) == refused(1, "rain: a quote isn't closed, on line 3")
-  })
+test "ditto marks don't swallow a reading" {
+  rain_text = """
+    date,mm,by
+    2026-12-01,0,Juan
+    2026-12-05,0,"
+    2026-12-08,80,"
+    2026-12-20,60,Ana
+    """
+  expect compare(december_book, rain_text) == refused(1, "rain: a quote isn't closed, on line 3")
 }
 
-test "the rain may have other columns, and quoted cells" with scenarios {
-  with_tool(() => {
-    expected = """
-      Season 2026-12-01 to 2026-12-31, with 60.0 mm of rain
-      As of the end of 2026-12-31; last rain reading 2026-12-20; 2 outside the season
-      Cattle: 150 cows
+test "the rain may have other columns, and quoted cells" {
+  expected = """
+    Season 2026-12-01 to 2026-12-31, with 60.0 mm of rain
+    As of the end of 2026-12-31; last rain reading 2026-12-20; 2 outside the season
+    Cattle: 150 cows
 
-      Grass, in kg of dry matter a hectare
-      Pasture   Old   New  Difference
-      Bajo      730   730           0
-      Casa     1876  1876           0
+    Grass, in kg of dry matter a hectare
+    Pasture   Old   New  Difference
+    Bajo      730   730           0
+    Casa     1876  1876           0
 
-      Rest, in days
-      Pasture  Book  Grazed    kg/ha  Rested  Owed  Ready
-      Bajo     old   moderate    465       0    45  in use
-               new   moderate    465       0    45  in use
-      Casa     old   -             0      31     0  now
-               new   -             0      31     0  now
+    Rest, in days
+    Pasture  Book  Grazed    kg/ha  Rested  Owed  Ready
+    Bajo     old   moderate    465       0    45  in use
+             new   moderate    465       0    45  in use
+    Casa     old   -             0      31     0  now
+             new   -             0      31     0  now
 
-      Next moves (follow the new book)
-      Herd  Book  In    Cattle    Next move
-      Cria  old   Bajo  150 cows  move to Casa
-            new   Bajo  150 cows  move to Casa
+    Next moves (follow the new book)
+    Herd  Book  In    Cattle    Next move
+    Cria  old   Bajo  150 cows  move to Casa
+          new   Bajo  150 cows  move to Casa
 
-      The old book missed nothing.
-      """
-    rain_text = """
-      date,mm,by
-      2026-12-20,60,"Ana, at the ""new"" gauge"
-      2025-12-08,80,
-      2027-01-02,5,Juan
-      2026-12-01,0,Juan
-      """
-    expect compare(december_book, rain_text) == CommandResult { stdout: "{expected}\n" }
-  })
+    The old book missed nothing.
+    """
+  rain_text = """
+    date,mm,by
+    2026-12-20,60,"Ana, at the ""new"" gauge"
+    2025-12-08,80,
+    2027-01-02,5,Juan
+    2026-12-01,0,Juan
+    """
+  expect compare(december_book, rain_text) == CommandResult { stdout: "{expected}\n" }
 }
 
-test "a pasture named entered can come first in a gate" with scenarios {
-  with_tool(() => {
-    book_text = """
-      season 2026-09-01 to 2026-09-10
-      pasture entered 10 ha 1500 kg/ha rest 30
-      pasture Bajo 50 ha 2000 kg/ha rest 30
-      herd Cria in Bajo 15 cows
-      2026-09-02 open entered Bajo
-      2026-09-04 close entered Bajo entered 2026-09-06
-      2026-09-07 open entered Bajo entered 2026-09-08
-      2026-09-08 close entered Bajo
-      """
-    expected = """
-      Season 2026-09-01 to 2026-09-10, with 0.0 mm of rain
-      As of the end of 2026-09-10; no rain reading
-      Cattle: 15 cows
+test "a pasture named entered can come first in a gate" {
+  book_text = """
+    season 2026-09-01 to 2026-09-10
+    pasture entered 10 ha 1500 kg/ha rest 30
+    pasture Bajo 50 ha 2000 kg/ha rest 30
+    herd Cria in Bajo 15 cows
+    2026-09-02 open entered Bajo
+    2026-09-04 close entered Bajo entered 2026-09-06
+    2026-09-07 open entered Bajo entered 2026-09-08
+    2026-09-08 close entered Bajo
+    """
+  expected = """
+    Season 2026-09-01 to 2026-09-10, with 0.0 mm of rain
+    As of the end of 2026-09-10; no rain reading
+    Cattle: 15 cows
 
-      Grass, in kg of dry matter a hectare
-      Pasture   Old   New  Difference
-      entered  1610  1604          -6
-      Bajo     2078  2079          +1
+    Grass, in kg of dry matter a hectare
+    Pasture   Old   New  Difference
+    entered  1610  1604          -6
+    Bajo     2078  2079          +1
 
-      Rest, in days
-      Pasture  Book  Grazed  kg/ha  Rested  Owed  Ready
-      entered  old   -           0      10     0  now
-               new   light       6       2    28  2026-10-09
-      Bajo     old   light      30       0    30  in use
-               new   light      28       0    30  in use
+    Rest, in days
+    Pasture  Book  Grazed  kg/ha  Rested  Owed  Ready
+    entered  old   -           0      10     0  now
+             new   light       6       2    28  2026-10-09
+    Bajo     old   light      30       0    30  in use
+             new   light      28       0    30  in use
 
-      Next moves (follow the new book)
-      Herd  Book  In    Cattle   Next move
-      Cria  old   Bajo  15 cows  stay
-            new   Bajo  15 cows  stay
+    Next moves (follow the new book)
+    Herd  Book  In    Cattle   Next move
+    Cria  old   Bajo  15 cows  stay
+          new   Bajo  15 cows  stay
 
-      What the old book missed
-      line 5  2026-09-02  open entered Bajo   it knows nothing of gates
-      line 6  2026-09-04  close entered Bajo  it knows nothing of gates
-      line 7  2026-09-07  open entered Bajo   it knows nothing of gates
-      line 8  2026-09-08  close entered Bajo  it knows nothing of gates
-      """
-    expect compare(book_text) == CommandResult { stdout: "{expected}\n" }
-  })
+    What the old book missed
+    line 5  2026-09-02  open entered Bajo   it knows nothing of gates
+    line 6  2026-09-04  close entered Bajo  it knows nothing of gates
+    line 7  2026-09-07  open entered Bajo   it knows nothing of gates
+    line 8  2026-09-08  close entered Bajo  it knows nothing of gates
+    """
+  expect compare(book_text) == CommandResult { stdout: "{expected}\n" }
 }
