@@ -144,231 +144,6 @@ test "a book with nothing in it but a season" {
   expect report_lines("season 2026-10-01 to 2026-10-01").has("No cattle")
 }
 
-test "steers that were sold stop eating, and no pasture is set aside for them" {
-  move = "2026-10-30 move Novillos to Bajo entered 2026-11-14"
-  sale = "2026-10-20 sold Novillos 130 steers"
-  unsold = compare(spring_book.replace(move, ""), spring_rain).stdout
-  sold = compare(spring_book.replace(move, sale), spring_rain).stdout
-  expect unsold.contains("\nMonte    1435  1435 ") and unsold.contains("Novillos")
-  expect sold.contains("\nMonte    2132  2132 ") and not sold.contains("Novillos")
-}
-
-test "the stock table adds up all five kinds of entry" {
-  book_text = """
-    season 2026-10-01 to 2026-10-20
-    pasture Bajo 20 ha 1500 kg/ha rest 10
-    pasture Cerro 30 ha 1400 kg/ha rest 10
-    herd Cria in Bajo 40 cows 2 bulls 10 heifers 20 calves
-    2026-10-02 split Destete from Cria 20 calves
-    2026-10-02 move Destete to Cerro
-    2026-10-03 reclass Destete 11 calves as steers
-    2026-10-03 reclass Destete 8 calves as heifers
-    2026-10-03 reclass Destete 1 calf as bull
-    2026-10-05 born Cria 30 calves
-    2026-10-05 reclass Cria 10 heifers as cows
-    2026-10-08 died Cria 1 cow 2 calves
-    2026-10-12 bought Destete 5 steers
-    2026-10-15 sold Cria 6 cows 1 bull
-    """
-  expected = """
-    Season 2026-10-01 to 2026-10-20, with 20.0 mm of rain
-    As of the end of 2026-10-20; last rain reading 2026-10-03
-    Cattle: 43 cows, 2 bulls, 16 steers, 8 heifers, 28 calves
-
-    Stock, in head
-    Class    Opening  Born  Bought  Sold  Died  Class in  Class out  Closing  Old book
-    cows          40     0       0     6     1        10          0       43        43
-    bulls          2     0       0     1     0         1          0        2         2
-    steers         0     0       5     0     0        11          0       16        16
-    heifers       10     0       0     0     0         8         10        8         8
-    calves        20    30       0     0     2         0         20       28        28
-    total         72    30       5     7     3        30         30       97        97
-
-    Grass, in kg of dry matter a hectare
-    Pasture   Old   New  Difference
-    Bajo     1239  1239           0
-    Cerro    1607  1607           0
-
-    Rest, in days
-    Pasture  Book  Grazed    kg/ha  Rested  Owed  Ready
-    Bajo     old   moderate    584       0    15  in use
-             new   moderate    584       0    15  in use
-    Cerro    old   light       116       0    10  in use
-             new   light       116       0    10  in use
-
-    Next moves (follow the new book)
-    Herd     Book  In     Cattle                        Next move
-    Cria     old   Bajo   43 cows, 1 bull, 28 calves    stay
-             new   Bajo   43 cows, 1 bull, 28 calves    stay
-    Destete  old   Cerro  1 bull, 16 steers, 8 heifers  stay
-             new   Cerro  1 bull, 16 steers, 8 heifers  stay
-
-    The old book missed nothing.
-    """
-  expect compare(book_text, one_shower) == CommandResult { stdout: "{expected}\n" }
-}
-
-test "a sale that's entered late ends a herd behind an open gate" {
-  book_text = """
-    season 2026-10-01 to 2026-10-20
-    pasture Bajo 20 ha 1500 kg/ha rest 10
-    pasture Cerro 30 ha 1400 kg/ha rest 10
-    herd Novillos in Bajo 50 steers
-    2026-10-01 open Bajo Cerro
-    2026-10-06 sold Novillos 50 steers entered 2026-10-16
-    """
-  expected = """
-    Season 2026-10-01 to 2026-10-20, with 20.0 mm of rain
-    As of the end of 2026-10-20; last rain reading 2026-10-03
-    No cattle
-
-    Stock, in head
-    Class   Opening  Born  Bought  Sold  Died  Class in  Class out  Closing  Old book
-    steers       50     0       0    50     0         0          0        0         0
-    total        50     0       0    50     0         0          0        0         0
-
-    Grass, in kg of dry matter a hectare
-    Pasture   Old   New  Difference
-    Bajo     1486  1777        +291
-    Cerro    1724  1680         -44
-
-    Rest, in days
-    Pasture  Book  Grazed    kg/ha  Rested  Owed  Ready
-    Bajo     old   moderate    337       4    11  2026-11-01
-             new   -             0      14     0  now
-    Cerro    old   -             0      20     0  now
-             new   -             0      14     0  now
-
-    Next moves (follow the new book)
-    Herd  Book  In  Cattle  Next move
-
-    What the old book missed
-    line 5  2026-10-01  open Bajo Cerro  it knows nothing of gates
-    line 6  2026-10-06  sold Novillos    counted 10 days late
-    """
-  expect compare(book_text, one_shower) == CommandResult { stdout: "{expected}\n" }
-}
-
-test "a herd's name is used again, and cattle pass through ground that's owed rest" {
-  book_text = """
-    season 2026-10-01 to 2026-10-10
-    pasture Bajo 20 ha 1500 kg/ha rest 10
-    pasture Cerro 30 ha 1400 kg/ha rest 10 owed 25
-    pasture Isla 5 ha 2000 kg/ha rest 10 owed 12
-    herd Toros in Bajo 1 bull
-    2026-10-04 died Toros 1 bull
-    2026-10-06 bought Toros in Cerro 3 bulls
-    2026-10-08 bought Paso in Isla 20 heifers
-    2026-10-08 sold Paso 20 heifers
-    """
-  expected = """
-    Season 2026-10-01 to 2026-10-10, with 20.0 mm of rain
-    As of the end of 2026-10-10; last rain reading 2026-10-03
-    Cattle: 3 bulls
-
-    Stock, in head
-    Class    Opening  Born  Bought  Sold  Died  Class in  Class out  Closing  Old book
-    bulls          1     0       3     0     1         0          0        3         3
-    heifers        0     0      20    20     0         0          0        0         0
-    total          1     0      23    20     1         0          0        3         3
-
-    Grass, in kg of dry matter a hectare
-    Pasture   Old   New  Difference
-    Bajo     1696  1696           0
-    Cerro    1592  1592           0
-    Isla     2187  2187           0
-
-    Rest, in days
-    Pasture  Book  Grazed  kg/ha  Rested  Owed  Ready
-    Bajo     old   light       1       6     4  2026-10-15
-             new   light       1       6     4  2026-10-15
-    Cerro    old   light       6       0    20  in use
-             new   light       6       0    20  in use
-    Isla     old   -           0       2     3  2026-10-14
-             new   -           0       2     3  2026-10-14
-
-    Next moves (follow the new book)
-    Herd   Book  In     Cattle   Next move
-    Toros  old   Cerro  3 bulls  stay
-           new   Cerro  3 bulls  stay
-
-    The old book missed nothing.
-    """
-  expect compare(book_text, one_shower) == CommandResult { stdout: "{expected}\n" }
-}
-
-test "the old book's stock has only the entries that it could follow" {
-  book_text = """
-    season 2026-10-01 to 2026-10-10
-    pasture Bajo 20 ha 1500 kg/ha rest 10
-    pasture Cerro 30 ha 1400 kg/ha rest 10
-    herd Cria in Bajo 30 cows
-    2026-10-02 born Cria 20 calves entered 2026-10-09
-    2026-10-05 sold Cria 5 cows 4 calves
-    2026-10-07 reclass Cria 6 calves as heifers entered 2026-10-10
-    2026-10-08 bought Novillos in Cerro 25 steers entered 2026-10-12
-    2026-10-09 died Novillos 1 steer
-    """
-  expected = """
-    Season 2026-10-01 to 2026-10-10, with 20.0 mm of rain
-    As of the end of 2026-10-10; last rain reading 2026-10-03
-    Cattle: 25 cows, 24 steers, 6 heifers, 10 calves
-
-    Stock, in head
-    Class    Opening  Born  Bought  Sold  Died  Class in  Class out  Closing  Old book
-    cows          30     0       0     5     0         0          0       25        30
-    steers         0     0      25     0     1         0          0       24         0
-    heifers        0     0       0     0     0         6          0        6         6
-    calves         0    20       0     4     0         0          6       10        14
-    total         30    20      25     9     1         6          6       65        50
-
-    Grass, in kg of dry matter a hectare
-    Pasture   Old   New  Difference
-    Bajo     1539  1528         -11
-    Cerro    1598  1576         -22
-
-    Rest, in days
-    Pasture  Book  Grazed  kg/ha  Rested  Owed  Ready
-    Bajo     old   light     158       0    10  in use
-             new   light     169       0    10  in use
-    Cerro    old   -           0      10     0  now
-             new   light      21       0    10  in use
-
-    Next moves (follow the new book)
-    Herd      Book  In     Cattle                         Next move
-    Cria      old   Bajo   30 cows, 6 heifers, 14 calves  stay
-              new   Bajo   25 cows, 6 heifers, 10 calves  stay
-    Novillos  old   -      no such herd
-              new   Cerro  24 steers                      stay
-
-    What the old book missed
-    line 5  2026-10-02  born Cria        counted 7 days late
-    line 6  2026-10-05  sold Cria        skipped: it didn't fit its herds
-    line 7  2026-10-07  reclass Cria     counted 3 days late
-    line 8  2026-10-08  bought Novillos  entered after the season
-    line 9  2026-10-09  died Novillos    skipped: it didn't fit its herds
-    """
-  expect compare(book_text, one_shower) == CommandResult { stdout: "{expected}\n" }
-}
-
-test "one entry of any kind brings the stock table, even if it's entered after the season" {
-  for entry in [
-    "born Cria 1 calf",
-    "bought Cria 1 cow",
-    "bought Lote in B 1 cow",
-    "sold Cria 1 cow",
-    "died Cria 1 cow",
-    "reclass Toros 1 bull as steer",
-  ] {
-    lines = report_lines(
-      "{small_ranch}\nherd Toros in A 1200 bulls\n2026-10-02 {entry} entered 2026-12-01"
-    )
-    expect lines[4] == "Stock, in head" and lines.any(line => line.starts_with("bulls 1200 "))
-    expect lines.last()
-      == "line 7 2026-10-02 {entry.words().list()[..2].join(" ")} entered after the season"
-  }
-}
-
 test "a herd goes where it prefers, and leaves the most feed to the next" {
   book_text = """
     season 2026-10-01 to 2026-10-05

@@ -23,9 +23,29 @@ pub fn compare(book_text: Str, rain_text: Str = no_rain) -> CommandResult {
   run_herds("book rain", book_text, rain_text)
 }
 
-// The report's lines, with each run of spaces made one, so that tests needn't count columns.
-pub fn report_lines(book_text: Str) -> List<Text> {
-  compare(book_text).stdout.lines().map(line => line.words().list().join(" "))
+// A report's lines, with each run of spaces made one, so that tests needn't count columns.
+fn squeezed(report: Str) -> List<Text> { report.lines().map(line => line.words().list().join(" ")) }
+
+pub fn report_lines(book_text: Str) -> List<Text> { squeezed(compare(book_text).stdout) }
+
+const reports = embed "reports/"
+
+// Expects a run that prints just the file of this name in reports/, byte for byte. Returns its
+// lines, so that the test can point out those that it's about.
+pub fn whole_report(name: Str, book_text: Str, rain_text: Str = no_rain) -> List<Text> {
+  (_, expected) = reports.first_where(file => file.0 == name) else panic("reports/ has that file")
+  outcome = compare(book_text, rain_text)
+  expect outcome == CommandResult { stdout: expected.utf8() else panic("a report is text") }
+  squeezed(outcome.stdout)
+}
+
+// The rows of the table whose title begins so, without its headings.
+pub fn rows_under(title: Str, lines: [Text]) -> List<Text> {
+  for section in lines.split_where(line => line.is_empty()) {
+    if section[0].starts_with(title) { return copy section[2..] }
+  }
+
+  panic("the report has that table")
 }
 
 // How a run ends if it prints only this message.
