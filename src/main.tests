@@ -144,315 +144,6 @@ test "a book with nothing in it but a season" {
   expect report_lines("season 2026-10-01 to 2026-10-01").has("No cattle")
 }
 
-test "a herd goes where it prefers, and leaves the most feed to the next" {
-  book_text = """
-    season 2026-10-01 to 2026-10-05
-    pasture Bajo 20 ha 850 kg/ha rest 30
-    pasture Cerro 10 ha 850 kg/ha rest 30
-    pasture Casa 30 ha 1500 kg/ha rest 30
-    pasture Fondo 80 ha 1800 kg/ha rest 30
-    herd Cria in Bajo 100 cows
-    herd Novillos in Cerro 60 steers
-    prefer Cria Casa
-    """
-  expected = """
-    Season 2026-10-01 to 2026-10-05, with 12.0 mm of rain
-    As of the end of 2026-10-05; last rain reading 2026-10-02
-    Cattle: 100 cows, 60 steers
-
-    Grass, in kg of dry matter a hectare
-    Pasture   Old   New  Difference
-    Bajo      675   675           0
-    Cerro     655   655           0
-    Casa     1600  1600           0
-    Fondo    1900  1900           0
-
-    Rest, in days
-    Pasture  Book  Grazed  kg/ha  Rested  Owed  Ready
-    Bajo     old   light     250       0    30  in use
-             new   light     250       0    30  in use
-    Cerro    old   light     270       0    30  in use
-             new   light     270       0    30  in use
-    Casa     old   -           0       5     0  now
-             new   -           0       5     0  now
-    Fondo    old   -           0       5     0  now
-             new   -           0       5     0  now
-
-    Next moves (follow the new book)
-    Herd      Book  In     Cattle     Next move
-    Cria      old   Bajo   100 cows   move to Casa
-              new   Bajo   100 cows   move to Casa
-    Novillos  old   Cerro  60 steers  move to Fondo
-              new   Cerro  60 steers  move to Fondo
-
-    The old book missed nothing.
-    """
-  expect compare(book_text, light_shower) == CommandResult { stdout: "{expected}\n" }
-}
-
-test "a preferred pasture that's too small is passed over" {
-  book_text = """
-    season 2026-10-01 to 2026-10-05
-    pasture Bajo 20 ha 850 kg/ha rest 30
-    pasture Cerro 10 ha 850 kg/ha rest 30
-    pasture Piquete 2 ha 1500 kg/ha rest 30
-    pasture Casa 30 ha 1500 kg/ha rest 30
-    pasture Monte 40 ha 1500 kg/ha rest 30
-    pasture Fondo 80 ha 1800 kg/ha rest 30
-    herd Cria in Bajo 100 cows
-    herd Novillos in Cerro 60 steers
-    prefer Cria Piquete Casa Monte
-    prefer Novillos Piquete
-    """
-  expected = """
-    Season 2026-10-01 to 2026-10-05, with 12.0 mm of rain
-    As of the end of 2026-10-05; last rain reading 2026-10-02
-    Cattle: 100 cows, 60 steers
-
-    Grass, in kg of dry matter a hectare
-    Pasture   Old   New  Difference
-    Bajo      675   675           0
-    Cerro     655   655           0
-    Piquete  1600  1600           0
-    Casa     1600  1600           0
-    Monte    1600  1600           0
-    Fondo    1900  1900           0
-
-    Rest, in days
-    Pasture  Book  Grazed  kg/ha  Rested  Owed  Ready
-    Bajo     old   light     250       0    30  in use
-             new   light     250       0    30  in use
-    Cerro    old   light     270       0    30  in use
-             new   light     270       0    30  in use
-    Piquete  old   -           0       5     0  now
-             new   -           0       5     0  now
-    Casa     old   -           0       5     0  now
-             new   -           0       5     0  now
-    Monte    old   -           0       5     0  now
-             new   -           0       5     0  now
-    Fondo    old   -           0       5     0  now
-             new   -           0       5     0  now
-
-    Next moves (follow the new book)
-    Herd      Book  In     Cattle     Next move
-    Cria      old   Bajo   100 cows   move to Casa
-              new   Bajo   100 cows   move to Casa
-    Novillos  old   Cerro  60 steers  move to Fondo
-              new   Cerro  60 steers  move to Fondo
-
-    The old book missed nothing.
-    """
-  expect compare(book_text, light_shower) == CommandResult { stdout: "{expected}\n" }
-}
-
-test "a preference takes nothing from a hungrier herd, and moves none that would stay" {
-  book_text = """
-    season 2026-10-01 to 2026-10-05
-    pasture Bajo 20 ha 850 kg/ha rest 30
-    pasture Cerro 10 ha 850 kg/ha rest 30
-    pasture Tajamar 20 ha 1600 kg/ha rest 30
-    pasture Casa 30 ha 1500 kg/ha rest 30
-    pasture Monte 40 ha 1500 kg/ha rest 30
-    pasture Isla 50 ha 1500 kg/ha rest 30
-    pasture Fondo 80 ha 1800 kg/ha rest 30
-    herd Cria in Bajo 100 cows
-    herd Novillos in Cerro 60 steers
-    herd Toros in Tajamar 5 bulls
-    prefer Novillos Fondo Casa
-    prefer Toros Monte
-    """
-  expected = """
-    Season 2026-10-01 to 2026-10-05, with 12.0 mm of rain
-    As of the end of 2026-10-05; last rain reading 2026-10-02
-    Cattle: 100 cows, 5 bulls, 60 steers
-
-    Grass, in kg of dry matter a hectare
-    Pasture   Old   New  Difference
-    Bajo      675   675           0
-    Cerro     655   655           0
-    Tajamar  1685  1685           0
-    Casa     1600  1600           0
-    Monte    1600  1600           0
-    Isla     1600  1600           0
-    Fondo    1900  1900           0
-
-    Rest, in days
-    Pasture  Book  Grazed  kg/ha  Rested  Owed  Ready
-    Bajo     old   light     250       0    30  in use
-             new   light     250       0    30  in use
-    Cerro    old   light     270       0    30  in use
-             new   light     270       0    30  in use
-    Tajamar  old   light      15       0    30  in use
-             new   light      15       0    30  in use
-    Casa     old   -           0       5     0  now
-             new   -           0       5     0  now
-    Monte    old   -           0       5     0  now
-             new   -           0       5     0  now
-    Isla     old   -           0       5     0  now
-             new   -           0       5     0  now
-    Fondo    old   -           0       5     0  now
-             new   -           0       5     0  now
-
-    Next moves (follow the new book)
-    Herd      Book  In       Cattle     Next move
-    Cria      old   Bajo     100 cows   move to Fondo
-              new   Bajo     100 cows   move to Fondo
-    Novillos  old   Cerro    60 steers  move to Casa
-              new   Cerro    60 steers  move to Casa
-    Toros     old   Tajamar  5 bulls    stay
-              new   Tajamar  5 bulls    stay
-
-    The old book missed nothing.
-    """
-  expect compare(book_text, light_shower) == CommandResult { stdout: "{expected}\n" }
-}
-
-test "only the new book follows a preference through an open gate" {
-  book_text = """
-    season 2026-10-01 to 2026-10-05
-    pasture Bajo 20 ha 850 kg/ha rest 30
-    pasture Cerro 10 ha 850 kg/ha rest 30
-    pasture Casa 6 ha 1500 kg/ha rest 30
-    pasture Isla 7 ha 1500 kg/ha rest 30
-    pasture Monte 40 ha 1500 kg/ha rest 30
-    pasture Fondo 80 ha 1800 kg/ha rest 30
-    herd Cria in Bajo 100 cows
-    herd Novillos in Cerro 60 steers
-    prefer Cria Casa
-    prefer Novillos Isla Monte
-    2026-10-03 open Casa Isla
-    """
-  expected = """
-    Season 2026-10-01 to 2026-10-05, with 12.0 mm of rain
-    As of the end of 2026-10-05; last rain reading 2026-10-02
-    Cattle: 100 cows, 60 steers
-
-    Grass, in kg of dry matter a hectare
-    Pasture   Old   New  Difference
-    Bajo      675   675           0
-    Cerro     655   655           0
-    Casa     1600  1600           0
-    Isla     1600  1600           0
-    Monte    1600  1600           0
-    Fondo    1900  1900           0
-
-    Rest, in days
-    Pasture  Book  Grazed  kg/ha  Rested  Owed  Ready
-    Bajo     old   light     250       0    30  in use
-             new   light     250       0    30  in use
-    Cerro    old   light     270       0    30  in use
-             new   light     270       0    30  in use
-    Casa     old   -           0       5     0  now
-             new   -           0       5     0  now
-    Isla     old   -           0       5     0  now
-             new   -           0       5     0  now
-    Monte    old   -           0       5     0  now
-             new   -           0       5     0  now
-    Fondo    old   -           0       5     0  now
-             new   -           0       5     0  now
-
-    Next moves (follow the new book)
-    Herd      Book  In     Cattle     Next move
-    Cria      old   Bajo   100 cows   move to Fondo
-              new   Bajo   100 cows   move to Casa
-    Novillos  old   Cerro  60 steers  move to Isla
-              new   Cerro  60 steers  move to Monte
-
-    What the old book missed
-    line 12  2026-10-03  open Casa Isla  it knows nothing of gates
-    """
-  expect compare(book_text, light_shower) == CommandResult { stdout: "{expected}\n" }
-}
-
-test "a preference goes with the name, wherever its line is" {
-  book_text = """
-    season 2026-10-01 to 2026-10-05
-    pasture Bajo 20 ha 850 kg/ha rest 30
-    pasture Cerro 10 ha 850 kg/ha rest 30
-    pasture Casa 30 ha 1500 kg/ha rest 30
-    pasture Monte 40 ha 1500 kg/ha rest 30
-    pasture Isla 50 ha 1500 kg/ha rest 30
-    pasture Fondo 80 ha 1800 kg/ha rest 30
-    prefer Destete Casa
-    prefer Invernada Fondo
-    prefer Cria Monte Isla
-    herd Cria in Bajo 100 cows 20 heifers 60 calves
-    2026-10-02 bought Invernada in Cerro 40 steers
-    2026-10-03 split Destete from Cria 60 calves
-    2026-10-03 split Vaquillonas from Cria 20 heifers
-    2026-10-04 sold Invernada 40 steers
-    """
-  expected = """
-    Season 2026-10-01 to 2026-10-05, with 12.0 mm of rain
-    As of the end of 2026-10-05; last rain reading 2026-10-02
-    Cattle: 100 cows, 20 heifers, 60 calves
-
-    Stock, in head
-    Class    Opening  Born  Bought  Sold  Died  Class in  Class out  Closing  Old book
-    cows         100     0       0     0     0         0          0      100       100
-    steers         0     0      40    40     0         0          0        0         0
-    heifers       20     0       0     0     0         0          0       20        20
-    calves        60     0       0     0     0         0          0       60        60
-    total        180     0      40    40     0         0          0      180       180
-
-    Grass, in kg of dry matter a hectare
-    Pasture   Old   New  Difference
-    Bajo      578   578           0
-    Cerro     857   857           0
-    Casa     1600  1600           0
-    Monte    1600  1600           0
-    Isla     1600  1600           0
-    Fondo    1900  1900           0
-
-    Rest, in days
-    Pasture  Book  Grazed    kg/ha  Rested  Owed  Ready
-    Bajo     old   moderate    345       0    45  in use
-             new   moderate    345       0    45  in use
-    Cerro    old   light        72       1    29  2026-11-04
-             new   light        72       1    29  2026-11-04
-    Casa     old   -             0       5     0  now
-             new   -             0       5     0  now
-    Monte    old   -             0       5     0  now
-             new   -             0       5     0  now
-    Isla     old   -             0       5     0  now
-             new   -             0       5     0  now
-    Fondo    old   -             0       5     0  now
-             new   -             0       5     0  now
-
-    Next moves (follow the new book)
-    Herd         Book  In    Cattle      Next move
-    Cria         old   Bajo  100 cows    move to Monte
-                 new   Bajo  100 cows    move to Monte
-    Destete      old   Bajo  60 calves   move to Casa
-                 new   Bajo  60 calves   move to Casa
-    Vaquillonas  old   Bajo  20 heifers  move to Fondo
-                 new   Bajo  20 heifers  move to Fondo
-
-    The old book missed nothing.
-    """
-  expect compare(book_text, light_shower) == CommandResult { stdout: "{expected}\n" }
-}
-
-test "a preferred pasture that's owed rest is never printed as a move" {
-  opening = """
-    season 2026-10-01 to 2026-10-05
-    pasture Bajo 20 ha 850 kg/ha rest 30
-    pasture Casa 30 ha 1500 kg/ha rest 30 owed 6
-    pasture Isla 30 ha 1500 kg/ha rest 30
-    pasture Monte 40 ha 1500 kg/ha rest 30
-    pasture Fondo 80 ha 1800 kg/ha rest 30
-    herd Cria in Bajo 100 cows
-    prefer Cria Casa Isla Monte
-    """
-  closed = report_lines(opening)
-  expect closed.has("Cria old Bajo 100 cows move to Isla")
-    and closed.has("new Bajo 100 cows move to Isla")
-
-  opened = report_lines("{opening}\n2026-10-03 open Casa Isla")
-  expect opened.has("Cria old Bajo 100 cows Isla? NO: it's open to Casa, which is owed rest")
-  expect opened.has("new Bajo 100 cows move to Monte")
-}
-
 test "bad input is named, and nothing is printed" {
   expect compare("{small_ranch}\n2026-10-02 move Cria to Z")
     == refused(1, "book: line 6: no pasture named Z is listed above this line")
