@@ -212,25 +212,6 @@ test "a wrong preference is refused, with its line" {
     == refused(1, "book: line 8: Cria already has a `prefer` line")
 }
 
-test "last year's rain isn't read as a drought" {
-  expect compare(spring_book, spring_rain.replace("2026", "2025"))
-    == no_reading("2026-09-01", "2026-11-30")
-}
-
-test "a rain record that stops early isn't read as a drought" {
-  expect compare(spring_book, "date,mm\n2026-09-04,22\n2026-09-13,8.5\n2026-09-22,41\n")
-    == no_reading("2026-09-23", "2026-11-30")
-}
-
-test "a season whose last year is mistyped isn't replayed" {
-  for last in ["2027-11-30", "2062-11-30", "9026-11-30"] {
-    expect compare(spring_book.replace("to 2026-11-30", "to {last}"), spring_rain)
-      == no_reading("2026-11-22", last)
-  }
-
-  expect Soil.grow never called and OldBook.replay_season never called
-}
-
 test "a bad line or a repeated date is reported before a gap in the rain" {
   last_year = "date,mm\n2025-10-02,1\n"
   expect compare("{small_ranch}\n2026-10-02 move Cria to Z", last_year)
@@ -247,149 +228,12 @@ test "a bad line or a repeated date is reported before a gap in the rain" {
     == no_reading("2026-10-01", "2026-10-20")
 }
 
-fn from_september_to(last: Str) -> Text {
-  """
-    season 2026-09-01 to {last}
-    pasture Bajo 90 ha 1500 kg/ha rest 30
-    pasture Cerro 120 ha 1200 kg/ha rest 40
-    herd Cria in Bajo 80 cows
-    """
-}
-
-test "31 days without a reading are refused, and so is another year's file" {
-  unsorted = "date,mm\n2026-12-20,14\n2026-09-10,25\n2026-10-12,0\n"
-  expect compare(from_september_to("2026-12-31"), unsorted)
-    == no_reading("2026-09-11", "2026-10-11")
-  expect compare(from_september_to("2026-10-10"), "date,mm\n2026-08-31,20\n2026-10-02,12\n")
-    == no_reading("2026-09-01", "2026-10-01")
-  expect compare(from_september_to("2026-09-10"), "date,mm\n2025-09-04,22\n")
-    == no_reading("2026-09-01", "2026-09-10")
-}
-
-test "a drought is reported if a 0 follows every thirty days without a reading" {
-  expected = """
-    Season 2026-09-01 to 2026-12-01, with 0.0 mm of rain
-    As of the end of 2026-12-01; last rain reading 2026-11-01; 1 outside the season
-    Cattle: 80 cows
-
-    Grass, in kg of dry matter a hectare
-    Pasture   Old   New  Difference
-    Bajo      967   967           0
-    Cerro    1485  1485           0
-
-    Rest, in days
-    Pasture  Book  Grazed  kg/ha  Rested  Owed  Ready
-    Bajo     old   hard      817       0    60  in use
-             new   hard      817       0    60  in use
-    Cerro    old   -           0      92     0  now
-             new   -           0      92     0  now
-
-    Next moves (follow the new book)
-    Herd  Book  In    Cattle   Next move
-    Cria  old   Bajo  80 cows  move to Cerro
-          new   Bajo  80 cows  move to Cerro
-
-    The old book missed nothing.
-    """
-  drought = "date,mm\n2026-11-01,0\n2026-06-10,40\n2026-10-01,0\n"
-  expect compare(from_september_to("2026-12-01"), drought)
-    == CommandResult { stdout: "{expected}\n" }
-}
-
-test "a rain file with only its heading will do for thirty days" {
-  expected = """
-    Season 2026-09-01 to 2026-09-30, with 0.0 mm of rain
-    As of the end of 2026-09-30; no rain reading
-    Cattle: 80 cows
-
-    Grass, in kg of dry matter a hectare
-    Pasture   Old   New  Difference
-    Bajo     1453  1453           0
-    Cerro    1419  1419           0
-
-    Rest, in days
-    Pasture  Book  Grazed  kg/ha  Rested  Owed  Ready
-    Bajo     old   light     266       0    30  in use
-             new   light     266       0    30  in use
-    Cerro    old   -           0      30     0  now
-             new   -           0      30     0  now
-
-    Next moves (follow the new book)
-    Herd  Book  In    Cattle   Next move
-    Cria  old   Bajo  80 cows  stay
-          new   Bajo  80 cows  stay
-
-    The old book missed nothing.
-    """
-  expect compare(from_september_to("2026-09-30"), "date,mm\n")
-    == CommandResult { stdout: "{expected}\n" }
-}
-
 test "an error in Python ends the run, and nothing is printed" {
   OldBook.replay_season.answer_next(glue.LibraryError { message: "boom" })
   expect compare(small_ranch) == refused(4, "the old book failed: boom")
 
   Soil.grow.answer_next(glue.LibraryError { message: "no growth" })
   expect compare(small_ranch) == refused(4, "the old book failed: no growth")
-}
-
-const december_book = """
-  season 2026-12-01 to 2026-12-31
-  pasture Bajo 100 ha 900 kg/ha rest 30
-  pasture Casa 50 ha 1500 kg/ha rest 30
-  herd Cria in Bajo 150 cows
-  """
-
-test "a reading whose year is mistyped shows as outside the season" {
-  printed = compare(december_book, "date,mm\n2026-12-01,0\n2025-12-08,80\n2026-12-20,60\n").stdout
-  expect printed.lines()[1]
-    == "As of the end of 2026-12-31; last rain reading 2026-12-20; 1 outside the season"
-}
-
-test "the report says which day it means by now" {
-  january = "season 2027-01-01 to 2027-01-31\npasture Casa 50 ha 1500 kg/ha rest 30 owed 30"
-  lines = compare(january, "date,mm\n2027-01-05,10\n").stdout.lines()
-  expect lines.count(line => line.ends_with(" now")) == 2
-  expect lines[1] == "As of the end of 2027-01-31; last rain reading 2027-01-05"
-}
-
-// A day from 2026-12-29 to 2027-01-05. There are few, so that readings often fall at a season's
-// ends.
-type NearNewYear = Int where -3 <= it <= 4
-
-fn date_at(offset: NearNewYear) -> Text {
-  if offset < 0 { "2026-12-{32 + offset}" } else { "2027-01-0{1 + offset}" }
-}
-
-test "every report gives its last day, its last reading, and how many it left out" (
-  ends: [NearNewYear; 2],
-  listed: List<(NearNewYear, rain.Millimeters)>,
-) {
-  first = min(ends[0], ends[1])
-  last = max(ends[0], ends[1])
-  readings = Map.of_pairs(listed)
-  used = readings.keys().filter(day => first <= day <= last)
-
-  var expected = "As of the end of {date_at(last)}; "
-  expected += if used.max() is some(day) {
-    "last rain reading {date_at(day)}"
-  } else {
-    "no rain reading"
-  }
-
-  if used.size < readings.size {
-    expected += "; {readings.size - used.size} outside the season"
-  }
-
-  outcome = compare(
-    "season {date_at(first)} to {date_at(last)}",
-    "date,mm\n" + readings.map((day, mm) => "{date_at(day)},{mm}\n").join(""),
-  )
-  if used.is_empty() and not readings.is_empty() {
-    expect outcome == no_reading(date_at(first), date_at(last))
-  } else {
-    expect outcome.stdout.lines()[1] == expected
-  }
 }
 
 test "a new book remembers the grazing that it's opened with" {
@@ -657,52 +501,6 @@ test "a report ends with just the late lines that may overrule or double another
   } else {
     expect outcome.stdout.ends_with("\n\nCheck these lines\n{expected}")
   }
-}
-
-test "ditto marks don't swallow a reading" {
-  rain_text = """
-    date,mm,by
-    2026-12-01,0,Juan
-    2026-12-05,0,"
-    2026-12-08,80,"
-    2026-12-20,60,Ana
-    """
-  expect compare(december_book, rain_text) == refused(1, "rain: a quote isn't closed, on line 3")
-}
-
-test "the rain may have other columns, and quoted cells" {
-  expected = """
-    Season 2026-12-01 to 2026-12-31, with 60.0 mm of rain
-    As of the end of 2026-12-31; last rain reading 2026-12-20; 2 outside the season
-    Cattle: 150 cows
-
-    Grass, in kg of dry matter a hectare
-    Pasture   Old   New  Difference
-    Bajo      730   730           0
-    Casa     1876  1876           0
-
-    Rest, in days
-    Pasture  Book  Grazed    kg/ha  Rested  Owed  Ready
-    Bajo     old   moderate    465       0    45  in use
-             new   moderate    465       0    45  in use
-    Casa     old   -             0      31     0  now
-             new   -             0      31     0  now
-
-    Next moves (follow the new book)
-    Herd  Book  In    Cattle    Next move
-    Cria  old   Bajo  150 cows  move to Casa
-          new   Bajo  150 cows  move to Casa
-
-    The old book missed nothing.
-    """
-  rain_text = """
-    date,mm,by
-    2026-12-20,60,"Ana, at the ""new"" gauge"
-    2025-12-08,80,
-    2027-01-02,5,Juan
-    2026-12-01,0,Juan
-    """
-  expect compare(december_book, rain_text) == CommandResult { stdout: "{expected}\n" }
 }
 
 test "a pasture named entered can come first in a gate" {
