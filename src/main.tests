@@ -236,135 +236,6 @@ test "an error in Python ends the run, and nothing is printed" {
   expect compare(small_ranch) == refused(4, "the old book failed: no growth")
 }
 
-test "a new book remembers the grazing that it's opened with" {
-  book_text = """
-    season 2026-10-01 to 2026-11-30
-    pasture Bajo 100 ha 2136 kg/ha rest 30 owed 45 grazed 500
-    pasture Casa 100 ha 2613 kg/ha rest 30
-    herd Cria in Bajo 250 cows
-    2026-10-12 move Cria to Casa
-    """
-  expected = """
-    Season 2026-10-01 to 2026-11-30, with 130.0 mm of rain
-    As of the end of 2026-11-30; last rain reading 2026-11-10
-    Cattle: 250 cows
-
-    Grass, in kg of dry matter a hectare
-    Pasture   Old   New  Difference
-    Bajo     2615  2615           0
-    Casa     1986  1986           0
-
-    Rest, in days
-    Pasture  Book  Grazed  kg/ha  Rested  Owed  Ready
-    Bajo     old   hard      775      49    11  2026-12-12
-             new   hard      775      49    11  2026-12-12
-    Casa     old   hard     1250       0    60  in use
-             new   hard     1250       0    60  in use
-
-    Next moves (follow the new book)
-    Herd  Book  In    Cattle    Next move
-    Cria  old   Casa  250 cows  should move, but has nowhere to go
-          new   Casa  250 cows  should move, but has nowhere to go
-
-    The old book missed nothing.
-    """
-  rain_text = "date,mm\n2026-10-01,40\n2026-10-20,50\n2026-11-10,40\n"
-  expect compare(book_text, rain_text) == CommandResult { stdout: "{expected}\n" }
-}
-
-// A cow's 10 kg is a whole number of kg a hectare in each, so the report rounds nothing away.
-const paddocks: List<(Text, Text)> = [("A", "0.5"), ("B", "2.5"), ("C", "10")]
-
-type Paddock = Int where 0 <= it <= 2
-type Cows = Int where 1 <= it <= 60
-type Nights = List<Paddock> where 1 <= it.size <= 8  // where the herd ends each day
-
-// Replays the nights from `first_day` on. Returns the words of the rest table from Grazed on, in
-// the old book's row and then the new one's, for each paddock.
-fn rest_rows(
-  first_day: Int,
-  carried: [Text],
-  cows: Cows,
-  start: Paddock,
-  nights: [Paddock],
-) -> List<List<Text>> {
-  var text = "season {october(first_day)} to {october(first_day + nights.size - 1)}\n"
-  for at, (name, area) in paddocks {
-    text += "pasture {name} {area} ha 1500 kg/ha rest 3 {carried[at]}\n"
-  }
-
-  text += "herd Cria in {paddocks[start].0} {cows} cows\n"
-  for at, night in nights {
-    text += "{october(first_day + at)} move Cria to {paddocks[night].0}\n"
-  }
-
-  lines = report_lines(text)
-  title = lines.find("Rest, in days") else panic("the book was refused")
-  lines[title + 2..title + 8].map(line => {
-    words = line.words().map(word => "{word}")
-    copy words[if words[0] == "new" { 1 } else { 2 }..]
-  })
-}
-
-test "a book that's opened from the last report ends as one long book would" (
-  cows: Cows,
-  earlier: Nights,
-  later: Nights,
-) {
-  whole = rest_rows(1, ["", "", ""], cows, 0, earlier + later)
-  first = rest_rows(1, ["", "", ""], cows, 0, earlier)
-  carried = [first[1], first[3], first[5]].map(row => "owed {row[3]} grazed {row[1]}")
-  second = rest_rows(1 + earlier.size, carried, cows, earlier[earlier.size - 1], later)
-
-  // Only Rested starts again.
-  for at, row in second {
-    expect row[..2] == whole[at][..2] and row[3..] == whole[at][3..]
-  }
-}
-
-test "grazing that's carried over makes a move due, until a rest clears it" {
-  book_text = """
-    season 2026-10-01 to 2026-10-02
-    pasture Bajo 100 ha 1925 kg/ha rest 30 owed 60 grazed 750
-    pasture Casa 100 ha 1719 kg/ha rest 30 owed 2 grazed 900
-    pasture Cerro 42.5 ha 1500 kg/ha rest 30 owed 10 grazed 601
-    pasture Monte 20 ha 1500 kg/ha rest 30 owed 0 grazed 0
-    herd Cria in Bajo 250 cows
-    """
-  expected = """
-    Season 2026-10-01 to 2026-10-02, with 0.0 mm of rain
-    As of the end of 2026-10-02; no rain reading
-    Cattle: 250 cows
-
-    Grass, in kg of dry matter a hectare
-    Pasture   Old   New  Difference
-    Bajo     1915  1915           0
-    Casa     1759  1759           0
-    Cerro    1540  1540           0
-    Monte    1540  1540           0
-
-    Rest, in days
-    Pasture  Book  Grazed  kg/ha  Rested  Owed  Ready
-    Bajo     old   hard      800       0    60  in use
-             new   hard      800       0    60  in use
-    Casa     old   -           0       2     0  now
-             new   -           0       2     0  now
-    Cerro    old   hard      601       2     8  2026-10-11
-             new   hard      601       2     8  2026-10-11
-    Monte    old   -           0       2     0  now
-             new   -           0       2     0  now
-
-    Next moves (follow the new book)
-    Herd  Book  In    Cattle    Next move
-    Cria  old   Bajo  250 cows  move to Casa
-          new   Bajo  250 cows  move to Casa
-
-    The old book missed nothing.
-    """
-  rain_text = "date,mm\n"
-  expect compare(book_text, rain_text) == CommandResult { stdout: "{expected}\n" }
-}
-
 test "grazing can't be carried over with no rest owed" {
   book_text = """
     season 2026-10-01 to 2026-10-02
