@@ -1,6 +1,6 @@
 // Opening a book from the last report, with `owed` and `grazed`.
 import server/scenarios
-import ./helpers { october, report_lines, rows_under, whole_report }
+import ./helpers { compare, october, refused, report_lines, rows_under, whole_report }
 
 with scenarios
 
@@ -33,6 +33,31 @@ test "grazing that's carried over makes a move due, until a rest clears it" {
   expect lines.has("Bajo old hard 800 0 60 in use")
   expect lines.has("Casa old - 0 2 0 now")
   expect lines.has("new Bajo 250 cows move to Casa")
+}
+
+test "a book can close with more rest owed than the next may open with" {
+  book_text = """
+    season 2026-10-01 to 2026-10-03
+    pasture Bajo 10 ha 1500 kg/ha rest 1000 owed 1000 grazed 570
+    pasture Corral 0.3 ha 1500 kg/ha rest 30 owed 10 grazed 299
+    herd Cria in Bajo 10 cows
+    """
+  lines = whole_report(
+    "carried_grazing_at_the_limits.out",
+    book_text,
+    "by,mm,date\nAna,9,2026-10-04\nAna,2.5,2026-10-03\n,,\n\nJuan,4,2026-10-01\nJuan,30,2026-09-30\n",
+  )
+  expect lines.has("new hard 600 0 2000 in use")
+  expect lines.has("new moderate 300 3 7 2026-10-11")  // On so little ground, 299 is rounded up.
+
+  next_book = """
+    season 2026-10-04 to 2026-10-05
+    pasture Bajo 10 ha 1500 kg/ha rest 1000 owed 1001 grazed 600
+    """
+  expect compare(next_book) == refused(
+    1,
+    "book: line 2: the rest owed has to be a whole number from 0 to 1000, but is 1001",
+  )
 }
 
 // A cow's 10 kg is a whole number of kg a hectare in each, so the report rounds nothing away.

@@ -1,6 +1,6 @@
 // What the report shows when gates are open, which the old book knows nothing of.
 import server/scenarios
-import ./helpers { report_lines, small_ranch, whole_report }
+import ./helpers { light_shower, one_shower, report_lines, rows_under, small_ranch, whole_report }
 
 with scenarios
 
@@ -32,6 +32,41 @@ test "a ready date warns of an open gate to ground that's owed rest for longer" 
     "new - 0 20 70 2026-12-30",
     "new - 0 20 70 2026-12-30",
   ]
+}
+
+test "of the pastures beyond a gate, the one that's owed the most is named" {
+  book_text = """
+    season 2026-10-01 to 2026-10-05
+    pasture Bajo 20 ha 850 kg/ha rest 30
+    pasture Fondo 80 ha 1800 kg/ha rest 30
+    pasture Isla 10 ha 1500 kg/ha rest 30 owed 8
+    pasture Monte 10 ha 1500 kg/ha rest 30 owed 25 grazed 300
+    pasture Casa 30 ha 1500 kg/ha rest 30
+    herd Cria in Bajo 100 cows
+    2026-10-02 open Fondo Isla
+    2026-10-03 open Monte Isla
+    """
+  lines = whole_report("gates_to_several_owed_rest.out", book_text, light_shower)
+  expect lines.has("new - 0 5 0 now, but open to Monte")
+  expect lines.has("Cria old Bajo 100 cows Fondo? NO: it's open to Monte, which is owed rest")
+}
+
+test "cattle go the long way round when one gate of a ring is closed" {
+  book_text = """
+    season 2026-10-01 to 2026-10-10
+    pasture Bajo 20 ha 900 kg/ha rest 30
+    pasture Cerro 40 ha 1500 kg/ha rest 20
+    pasture Monte 30 ha 1400 kg/ha rest 25
+    pasture Casa 10 ha 1500 kg/ha rest 30
+    herd Cria in Bajo 60 cows
+    2026-10-02 open Bajo Cerro
+    2026-10-02 open Cerro Monte
+    2026-10-02 open Monte Bajo
+    2026-10-05 close Cerro Bajo
+    """
+  lines = whole_report("gates_in_a_ring.out", book_text, one_shower)
+  expect rows_under("Rest", lines)[2..4]
+    == ["Cerro old - 0 10 0 now", "new light 67 0 20 in use, through a gate"]
 }
 
 test "a pasture named entered can come first in a gate" {

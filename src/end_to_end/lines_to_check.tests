@@ -1,6 +1,6 @@
 // The report's last section, "Check these lines".
 import server/scenarios
-import ./helpers { compare, october, whole_report }
+import ./helpers { compare, light_shower, october, whole_report }
 
 with scenarios
 
@@ -26,6 +26,37 @@ test "a late entry that overrules or repeats another is pointed out" {
     "Check these lines",
     "line 7: counted after the same day's move on line 6",
     "line 9: repeats line 8, and both are counted",
+  ]
+}
+
+fn as_on_windows(text: Str) -> Text { "\u{feff}{text.lines().join("\r\n")}\r\n" }
+
+test "both lines are named by their numbers in the file, counting blank lines and comments" {
+  book_text = """
+    # October
+    season 2026-10-01 to 2026-10-05
+    pasture Bajo 50 ha 1500 kg/ha rest 30
+    pasture Cerro 30 ha 1500 kg/ha rest 30
+    herd Cria in Bajo 40 cows
+
+    2026-10-02 bought Lote in Cerro 10 steers  # at the fair
+    2026-10-03 move Cria to Cerro
+
+    # Written up later
+    2026-10-02 bought Lote 10 steers entered 2026-10-04
+    2026-10-03 move Cria to Cerro entered 2026-10-04
+
+    2026-10-02 bought Lote 10 steer entered 2026-10-05
+    """
+  lines = whole_report(
+    "check_across_blank_lines.out",
+    as_on_windows(book_text),
+    as_on_windows(light_shower),
+  )
+  expect lines.last_items(3) == [
+    "line 11: repeats line 7, and both are counted",
+    "line 12: counted after the same day's move on line 8",
+    "line 14: repeats line 11, and both are counted",
   ]
 }
 

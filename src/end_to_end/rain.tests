@@ -6,6 +6,12 @@ import ./helpers { compare, no_reading, refused, spring_book, spring_rain, whole
 
 with scenarios
 
+const five_day_book = """
+  season 2026-10-01 to 2026-10-05
+  pasture Bajo 50 ha 1500 kg/ha rest 30
+  herd Cria in Bajo 40 cows
+  """
+
 const december_book = """
   season 2026-12-01 to 2026-12-31
   pasture Bajo 100 ha 900 kg/ha rest 30
@@ -43,6 +49,24 @@ test "ditto marks don't swallow a reading" {
     2026-12-20,60,Ana
     """
   expect compare(december_book, rain_text) == refused(1, "rain: a quote isn't closed, on line 3")
+}
+
+test "a lone CR in a quoted cell doesn't swallow a reading" {
+  rain_text = "date,mm,by\n2026-10-01,4,Juan\n\n2026-10-02,0,\"Ana\r2026-10-03,80,Ana\"\n"
+  expect compare(five_day_book, rain_text)
+    == refused(1, "rain: a line has to end in LF or CR LF, on line 4")
+}
+
+test "a wrong reading is reported before a ditto mark below it" {
+  rain_text = """
+    date,mm,by
+    2026-10-01,4,Juan
+    2026-10-02,-1,Juan
+    2026-10-03,0,Ana
+    2026-10-04,8,"
+    """
+  expect compare(five_day_book, rain_text)
+    == refused(1, "rain: mm: has to be from 0 to 2000, on line 3")
 }
 
 test "a rain file with only its heading will do for thirty days" {

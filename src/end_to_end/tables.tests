@@ -1,6 +1,6 @@
 // The tables that every report has: grass, rest, next moves and what the old book missed.
 import server/scenarios
-import ./helpers { report_lines, small_ranch }
+import ./helpers { report_lines, small_ranch, whole_report }
 
 with scenarios
 
@@ -73,6 +73,24 @@ test "herds that only one book has are shown, with the reason" {
     "line 8 2026-10-04 split Punta from Cria entered after the season",
     "line 9 2026-10-05 move Punta to B skipped: it didn't fit its herds",
   ]
+}
+
+test "the old book mixes herds late, or never if it's told after the season" {
+  book_text = """
+    season 2026-10-01 to 2026-10-10
+    pasture Bajo 50 ha 1500 kg/ha rest 30
+    pasture Cerro 10 ha 1500 kg/ha rest 4
+    pasture Isla 10 ha 1500 kg/ha rest 30
+    herd Cria in Bajo 40 cows 10 calves
+    herd Toros in Cerro 5 bulls
+    herd Destete in Isla 25 calves
+    2026-10-03 mix Toros into Cria entered 2026-10-04
+    2026-10-06 mix Destete into Cria entered 2026-10-11
+    """
+  lines = whole_report("tables_with_late_mixes.out", book_text, "date,mm\n2026-10-03,30\n")
+  expect lines.has("line 8 2026-10-03 mix Toros into Cria counted 1 day late")
+  expect lines.has("line 9 2026-10-06 mix Destete into Cria entered after the season")
+  expect lines.has("Destete old Isla 25 calves stay")
 }
 
 test "a single day is called a day" {
