@@ -328,6 +328,15 @@ fn modeled(steps: [Step], last_wait: Few) -> Outcome {
   Outcome { book: book.parse(text + entries), days, model, accounts }
 }
 
+// Replays both books, as if each day had a rain reading. Returns the report, and how the old book
+// closed.
+fn report_on(season_book: Book, days: [rain.Day]) -> (Text, OldAccounts) {
+  rainfall = Rainfall { days, last_reading: season_book.season.last, readings_outside: 0 }
+  ranch = replay.replay(season_book, days)
+  closing = OldBook.replay_season(season_book, days)
+  ("{Comparison(season_book, rainfall, closing, ranch)}", closing)
+}
+
 test "the new accounts and herds match the model" (steps: Steps, last_wait: Few) {
   expected = modeled(steps, last_wait)
   ranch = replay.replay(expected.book, expected.days)
@@ -370,8 +379,7 @@ test "each herd is sent only to rested ground that it has to itself" (
 // The proofs stop at the cells of the table, so this reads the finished text.
 test "a move is printed as one just when its ground is rested" (steps: Steps, last_wait: Few) {
   season = modeled(steps, last_wait)
-  ranch = replay.replay(season.book, season.days)
-  closing = OldBook.replay_season(season.book, season.days)
+  (printed, closing) = report_on(season.book, season.days)
   moves = season.model.next_moves(season.accounts)
 
   var expected = List<Text>()
@@ -385,17 +393,15 @@ test "a move is printed as one just when its ground is rested" (steps: Steps, la
     }
   }
 
-  printed = "{Comparison(season.book, Rainfall { days: season.days }, closing, ranch)}"
   expect printed.lines().filter_map(line => line.cut_text("move to ").1.map(to => "{to}"))
     == expected
 }
 
 // The report's lines, with the "Next move" column cut down to whether it says to stay.
 fn report_without_moves(season_book: Book, days: [rain.Day]) -> List<Text> {
-  ranch = replay.replay(season_book, days)
-  closing = OldBook.replay_season(season_book, days)
+  (printed, _) = report_on(season_book, days)
   var lines = List<Text>(), column: Size? = none
-  for line in "{Comparison(season_book, Rainfall { days }, closing, ranch)}".lines() {
+  for line in printed.lines() {
     if line.is_empty() { column = none }
     if line.ends_with("Next move") { column = line.size - "Next move".size }
     lines.push(
@@ -419,17 +425,19 @@ test "preferences change nothing but the next moves, and move no herd that would
     == report_without_moves(Book { ..season.book, preferences: Map() }, season.days)
 }
 
+// The rest table comes first, with a row of the new book for each pasture.
+fn new_rest_rows(season: Outcome) -> List<Text> {
+  (printed, _) = report_on(season.book, season.days)
+  rows = printed.lines().filter(line => line.trim().starts_with("new "))
+  rows[..Field.all.size].map(row => "{row}")
+}
+
 test "a pasture is printed as ready now just when its ground is rested" (
   steps: Steps,
   last_wait: Few,
 ) {
   season = modeled(steps, last_wait)
-  ranch = replay.replay(season.book, season.days)
-  closing = OldBook.replay_season(season.book, season.days)
-  printed = "{Comparison(season.book, Rainfall { days: season.days }, closing, ranch)}"
-
-  // The rest table comes first, with a row of the new book for each pasture.
-  rows = printed.lines().filter(line => line.trim().starts_with("new "))
+  rows = new_rest_rows(season)
   for field in Field.all {
     is_rested = season.model.walk_from(field).all(it => season.accounts[Int(it)].owed_days == 0)
     expect rows[Int(field)].ends_with(" now") == is_rested
@@ -457,11 +465,7 @@ test "cattle put in on a ready date find rested ground, or the report warns of t
   last_wait: Few,
 ) {
   season = modeled(steps, last_wait)
-  ranch = replay.replay(season.book, season.days)
-  closing = OldBook.replay_season(season.book, season.days)
-  printed = "{Comparison(season.book, Rainfall { days: season.days }, closing, ranch)}"
-
-  rows = printed.lines().filter(line => line.trim().starts_with("new "))
+  rows = new_rest_rows(season)
   for field in Field.all {
     ready = rows[Int(field)].words().list()[5..].join(" ")
     ground = season.model.walk_from(field)
@@ -493,9 +497,7 @@ fn Model.stock_figures(self, row: Str, closing: OldAccounts) -> List<Int> {
 
 test "the printed stock table matches the model" (steps: Steps, last_wait: Few) {
   season = modeled(steps, last_wait)
-  ranch = replay.replay(season.book, season.days)
-  closing = OldBook.replay_season(season.book, season.days)
-  printed = "{Comparison(season.book, Rainfall { days: season.days }, closing, ranch)}"
+  (printed, closing) = report_on(season.book, season.days)
 
   var expected = List<Text>()
   for row in ["cows", "bulls", "steers", "heifers", "calves", "total"] {

@@ -151,9 +151,9 @@ fn find_gap(readings: Readings, season: Season) -> Gap? {
 
 // What the record says of one season.
 pub data Rainfall {
-  days: List<Day>,             // every day of the season, in order
-  last_reading: Date? = none,  // the latest within the season
-  readings_outside: Size = 0,
+  days: List<Day>,      // every day of the season, in order
+  last_reading: Date?,  // the latest within the season
+  readings_outside: Size,
 }
 
 spec fn is_last_reading(given: Date?, readings: Readings, season: Season) -> Bool {
