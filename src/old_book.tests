@@ -1,6 +1,7 @@
 // These tests call the real Python.
 import time { Date }
 import ./cattle { Heads }
+import ./dry_october { dry_october }
 import ./replay
 
 fn day_in(month: Int, mm: rain.Millimeters) -> rain.Day {
@@ -101,16 +102,10 @@ test "growth is rounded to the nearest kilogram, for the whole pasture" {
   expect soil.grow(day_in(1, 0), swards) == [2, 43]
 }
 
-// Twenty dry days, in which 30 cows want 300 kg a day. That's hard grazing for one pasture.
+// Twenty days are hard grazing for one pasture.
 fn old_replay(entries: [Text]) -> OldAccounts {
-  opening = """
-    season 2026-10-01 to 2026-10-20
-    pasture A 10 ha 1500 kg/ha rest 30
-    pasture B 10 ha 1500 kg/ha rest 30
-    herd Cria in A 30 cows
-    """
-  season_book = book.parse("{opening}\n{entries.join("\n")}")
-  OldBook.replay_season(season_book, rain.parse("date,mm", season_book.season).days)
+  (season_book, days) = dry_october(20, entries)
+  OldBook.replay_season(season_book, days)
 }
 
 test "the old book counts rest behind an open gate, and sends a herd there" {

@@ -1,20 +1,14 @@
 import ./accounts { Account }
+import ./dry_october { dry_october }
 import ./old_book { OldBook }
 
-// A dry October. The soil stays wet enough to grow 20 kg a hectare on each of the first three days.
-fn replayed(last_day: Str, entries: [Text]) -> Ranch {
-  opening = """
-    season 2026-10-01 to 2026-10-{last_day}
-    pasture A 10 ha 1500 kg/ha rest 30
-    pasture B 10 ha 1500 kg/ha rest 30
-    herd Cria in A 30 cows
-    """
-  season_book = book.parse("{opening}\n{entries.join("\n")}")
-  replay(season_book, rain.parse("date,mm", season_book.season).days)
+fn replayed(last_day: Int, entries: [Text]) -> Ranch {
+  (season_book, days) = dry_october(last_day, entries)
+  replay(season_book, days)
 }
 
 test "the grass is what grew, less what was eaten" {
-  expect replayed("03", []).accounts == [
+  expect replayed(3, []).accounts == [
     Account { grass_kg: 15_000 + 3 * (200 - 300), grazed_kg: 900, owed_days: 30 },
     Account { grass_kg: 15_000 + 3 * 200, rested_days: 3, owed_days: 0 },
   ]
@@ -36,9 +30,8 @@ test "both books grow each day's grass by its own month" {
 }
 
 test "a move that's entered late counts from the day that it happened" {
-  on_time = replayed("20", ["2026-10-05 move Cria to B", "2026-10-10 move Cria to A"])
-  late =
-    replayed("20", ["2026-10-10 move Cria to A", "2026-10-05 move Cria to B entered 2026-10-15"])
+  on_time = replayed(20, ["2026-10-05 move Cria to B", "2026-10-10 move Cria to A"])
+  late = replayed(20, ["2026-10-10 move Cria to A", "2026-10-05 move Cria to B entered 2026-10-15"])
   expect late.accounts == on_time.accounts and late.herds.by_name == on_time.herds.by_name
   expect late.accounts[1].grazed_kg == 5 * 300 and late.accounts[1].rested_days == 10
 }
@@ -46,21 +39,21 @@ test "a move that's entered late counts from the day that it happened" {
 test "the entries of one day count in the order of their lines" {
   split = "2026-10-02 split Lote from Cria 10 cows"
   move = "2026-10-02 move Cria to B"
-  expect replayed("03", [split, move]).herds.by_name.get("Lote")?.pasture == 0
-  expect replayed("03", [move, split]).herds.by_name.get("Lote")?.pasture == 1
+  expect replayed(3, [split, move]).herds.by_name.get("Lote")?.pasture == 0
+  expect replayed(3, [move, split]).herds.by_name.get("Lote")?.pasture == 1
 }
 
 test "a herd counts from the first day, wherever its line is" {
-  ranch = replayed("10", ["2026-10-09 split Lote from Cria 1 cow", "herd Toros in B 2 bulls"])
+  ranch = replayed(10, ["2026-10-09 split Lote from Cria 1 cow", "herd Toros in B 2 bulls"])
   expect ranch.accounts[1].grazed_kg == 10 * 2 * 12
 }
 
 test "an entry that can't have happened is refused, with its line" {
-  expect replayed("09", [
+  expect replayed(9, [
     "2026-10-05 split Lote from Cria 1 cow",
     "2026-10-04 move Lote to B",
   ]) fails BookError { line: 6, message: "there's no herd named Lote on that day" }
-  expect replayed("09", ["2026-10-05 close A B"]) fails BookError {
+  expect replayed(9, ["2026-10-05 close A B"]) fails BookError {
     line: 5,
     message: "that gate isn't open on that day",
   }
