@@ -11,18 +11,31 @@ fn three_days(text: Str) -> Text {
 }
 
 test three_days {
+  // Which days have which rain.
   "date,mm\n"                             => "1:0.0 2:0.0 3:0.0"
   "date,mm\n2026-09-03, 4\n2026-09-01,12.5\n" => "1:12.5 2:0.0 3:4.0"
   "date,mm\n2026-08-31,9\n2026-09-04,9\n" => "no reading from 2026-09-01 to 2026-09-03; check the season's dates, or list dry days with 0"
   "date,mm\n2026-08-31,9\n2026-09-02,0\n2026-09-04,9\n" => "1:0.0 2:0.0 3:0.0"
   "date,mm\n2026-09-02,1\n2026-09-02,1\n" => "2026-09-02 is listed twice"
+
+  // Amounts and headings.
   "date,mm\n2026-09-02,-1\n"              => "mm: has to be from 0 to 2000, on line 2"
   "date,mm\n2026-09-02,2000\n"            => "1:0.0 2:2000.0 3:0.0"
   "date,mm\n2026-09-02,2000.1\n"          => "mm: has to be from 0 to 2000, on line 2"
   "date,mm\n2026-09-02,\n"                => "mm: is empty, but must be a number with at most 1 decimal places, on line 2"
   "2026-09-02,5\n"                        => "date: there's no column with this name (no field matches '2026-09-02' or '5'), on line 1"
   ""                                      => "date: there's no column with this name, on line 1"
+  "date,mm,by\n2026-09-01,,Ana\n"         => "mm: is empty, but must be a number with at most 1 decimal places, on line 2"
+
+  // Lines that could hide another reading.
+  "date,mm,\"\n2026-09-01,80,\"\n"        => "a quote isn't closed, on line 1"
+  "date,mm,by\n2026-09-01,0,\"\n2026-09-02,8,\"Ana\"\n" => "a quote isn't closed, on line 2"
+  "date,mm,by\n2026-09-01,0,\"\r2026-09-02,80,\"\n" => "a line has to end in LF or CR LF, on line 2"
+  "date,mm,by\u{2028}2026-09-02,80,Ana\n" => "a line has to end in LF or CR LF, on line 1"
+  "date,mm,by\n2026-09-01,-1,\n2026-09-02,8,\"\n" => "mm: has to be from 0 to 2000, on line 2"
 }
+
+expect parse_readings("date,mm,by\n,,Ana\n") fails csv.RecordError { line: 2, .. }
 
 // The gap that a season is refused for, if there's a reading of 0 on each of these dates.
 fn gap_in(season: Str, dates: Str) -> Text {
@@ -155,14 +168,3 @@ test "each line of accepted rain is one reading, or else the first that isn't is
     expect parse_readings(text) == expected
   }
 }
-
-test three_days {
-  "date,mm,\"\n2026-09-01,80,\"\n"                      => "a quote isn't closed, on line 1"
-  "date,mm,by\n2026-09-01,0,\"\n2026-09-02,8,\"Ana\"\n" => "a quote isn't closed, on line 2"
-  "date,mm,by\n2026-09-01,0,\"\r2026-09-02,80,\"\n"     => "a line has to end in LF or CR LF, on line 2"
-  "date,mm,by\u{2028}2026-09-02,80,Ana\n"               => "a line has to end in LF or CR LF, on line 1"
-  "date,mm,by\n2026-09-01,-1,\n2026-09-02,8,\"\n"       => "mm: has to be from 0 to 2000, on line 2"
-  "date,mm,by\n2026-09-01,,Ana\n"                       => "mm: is empty, but must be a number with at most 1 decimal places, on line 2"
-}
-
-expect parse_readings("date,mm,by\n,,Ana\n") fails csv.RecordError { line: 2, .. }
