@@ -4,6 +4,7 @@ import glue
 import ./accounts { Account }
 import ./advice { Advice }
 import ./book { Book, Hectares }
+import ./cattle { Class }
 import ./herds { Herd }
 import ./rain
 
@@ -20,6 +21,10 @@ pub data OldAccounts {
   accounts: List<Account>,  // one for each pasture
   herds: Map<Text, OldHerd>,
   skipped_lines: List<Size>,  // entries that made no sense to it on the day they were entered
+}
+
+pub fn OldAccounts.head_count(self, class: Class) -> Size {
+  @herds.values().sum(kept => kept.herd.heads.of(class))
 }
 
 pub port OldBook {

@@ -67,37 +67,34 @@ fn Comparison.heading(self) -> Text {
     + if cattle.is_empty() { "No cattle\n" } else { "Cattle: {cattle}\n" }
 }
 
-fn stock_cells(name: Str, figures: [Size]) -> List<Text> {
-  ["{name}"] + figures.map(head => "{head}")
+data StockColumn { heading: Text, by_class: List<Size> }
+
+fn Comparison.stock_columns(self) -> List<StockColumn> {
+  stocks = Class.all.map(class => stock.tally(@book, @ranch.herds.by_name, class))
+  [
+    StockColumn { heading: "Opening", by_class: stocks.map(it => it.opening) },
+    StockColumn { heading: "Born", by_class: stocks.map(it => it.born) },
+    StockColumn { heading: "Bought", by_class: stocks.map(it => it.bought) },
+    StockColumn { heading: "Sold", by_class: stocks.map(it => it.sold) },
+    StockColumn { heading: "Died", by_class: stocks.map(it => it.died) },
+    StockColumn { heading: "Class in", by_class: stocks.map(it => it.class_in) },
+    StockColumn { heading: "Class out", by_class: stocks.map(it => it.class_out) },
+    StockColumn { heading: "Closing", by_class: stocks.map(it => it.closing) },
+    StockColumn { heading: "Old book", by_class: Class.all.map(it => @old_book.head_count(it)) },
+  ]
 }
 
 fn Comparison.stock_table(self) -> Text {
-  var rows: List<List<Text>> = [
-    [
-      "Class", "Opening", "Born", "Bought", "Sold", "Died", "Class in", "Class out", "Closing",
-      "Old book",
-    ],
-  ]
-  var totals: [Size; 9] = [0; 9]
-  for class in Class.all {
-    it = stock.tally(@book, @ranch.herds.by_name, @old_book, class)
-    figures = [
-      it.opening,
-      it.born,
-      it.bought,
-      it.sold,
-      it.died,
-      it.class_in,
-      it.class_out,
-      it.closing,
-      it.old_book,
-    ]
-    if figures.any(head => head > 0) { rows.push(stock_cells(class.name, figures)) }
-    for column, head in figures { totals[column] += head }
+  columns = @stock_columns()
+  var rows: List<List<Text>> = [["Class"] + columns.map(column => column.heading)]
+  for at, class in Class.all {
+    if columns.any(column => column.by_class[at] > 0) {
+      rows.push([class.name] + columns.map(column => "{column.by_class[at]}"))
+    }
   }
 
-  rows.push(stock_cells("total", totals))
-  "Stock, in head\n" + format_table(rows, [Align.left] + totals.map(_ => Align.right))
+  rows.push(["total"] + columns.map(column => "{column.by_class.sum()}"))
+  "Stock, in head\n" + format_table(rows, [Align.left] + columns.map(_ => Align.right))
 }
 
 fn Comparison.grass(self) -> Text {

@@ -2,7 +2,6 @@
 import ./book { Action, Book }
 import ./cattle { Class }
 import ./herds { Herd, head_count }
-import ./old_book { OldAccounts }
 
 // What an entry adds to the ranch's head count in one class.
 pub spec fn net_change(action: Action, class: Class) -> Int {
@@ -41,7 +40,6 @@ pub data Stock {
   class_in: Size = 0,
   class_out: Size = 0,
   closing: Size,
-  old_book: Size,
 }
 
 pub spec fn Stock.balance(self) -> Int {
@@ -49,7 +47,7 @@ pub spec fn Stock.balance(self) -> Int {
 }
 
 // The closing figure is counted from the herds, and not worked out from the other figures.
-pub fn tally(book: Book, closing: Map<Text, Herd>, old_book: OldAccounts, class: Class) -> Stock {
+pub fn tally(book: Book, closing: Map<Text, Herd>, class: Class) -> Stock {
   proved require is_balanced(book, closing)
   claim result.opening == head_count(book.herds, class)
   claim result.closing == head_count(closing, class)
@@ -58,7 +56,6 @@ pub fn tally(book: Book, closing: Map<Text, Herd>, old_book: OldAccounts, class:
   var stock = Stock {
     opening: book.herds.values().sum(herd => herd.heads.of(class)),
     closing: closing.values().sum(herd => herd.heads.of(class)),
-    old_book: old_book.herds.values().sum(kept => kept.herd.heads.of(class)),
   }
 
   for done, entry in book.entries {
