@@ -5,7 +5,7 @@ import ./accounts { Account, per_ha }
 import ./advice { Advice, is_rested }
 import ./book { Book, Entry, Pasture, has_distinct_names }
 import ./cattle { Class, Heads }
-import ./doubts
+import ./lines_to_check { LineToCheck }
 import ./old_book { OldAccounts }
 import ./rain { Rainfall }
 import ./ranch { Ranch }
@@ -259,19 +259,19 @@ fn Comparison.missed(self) -> Text {
   "What the old book missed\n" + format_table(rows, [])
 }
 
-fn Comparison.lines_to_check(self) -> Text? {
-  var lines = ""
-  for at, rival in doubts.rivals(@book.entries) {
-    rival_at = rival else continue
-    late = @book.entries[at]
-    above = @book.entries[rival_at]
-    lines += if late.action is :move(_, _) {
-      "line {late.line}: counted after the same day's move on line {above.line}\n"
-    } else {
-      "line {late.line}: repeats line {above.line}, and both are counted\n"
-    }
+fn line_to_check_text(found: LineToCheck) -> Text {
+  LineToCheck { line, line_above, reason } = found
+  match reason {
+    :second_move => "line {line}: counted after the same day's move on line {line_above}\n"
+    :repeat => "line {line}: repeats line {line_above}, and both are counted\n"
   }
+}
 
-  if lines.is_empty() { return none }
-  "Check these lines\n{lines}"
+fn Comparison.lines_to_check(self) -> Text? {
+  found = lines_to_check.find(@book.entries)
+  if found.is_empty() { return none }
+
+  var section = "Check these lines\n"
+  for line in found { section += line_to_check_text(line) }
+  section
 }

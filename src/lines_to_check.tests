@@ -1,5 +1,5 @@
-// Whether the second of a day's two entries, which is late, is doubted for the first.
-fn is_doubted(first: Str, second: Str) -> Bool {
+// Whether the second of a day's two entries, which is late, is listed for matching the first.
+fn is_listed(first: Str, second: Str) -> Bool {
   text = """
     season 2026-09-01 to 2026-09-30
     pasture A 10 ha 1500 kg/ha rest 30
@@ -7,10 +7,10 @@ fn is_doubted(first: Str, second: Str) -> Bool {
     2026-09-10 {first}
     2026-09-10 {second} entered 2026-09-11
     """
-  rivals(book.parse(text).entries) == [none, 0]
+  find(book.parse(text).entries).map(it => (it.line, it.line_above)) == [(5, 4)]
 }
 
-test is_doubted {
+test is_listed {
   "move Cria to A", "move Cria to A"                             => true
   "move Cria to A", "move cria to A"                             => false
   "bought Lote in A 5 cows", "bought Lote 5 cows"                => true
