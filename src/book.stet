@@ -3,6 +3,7 @@ import time { Date }
 import ./cattle { Class, ClassChange, Heads, Lot, can_become }
 import ./gates { Gate }
 import ./herds { Herd, none_is_empty }
+import ./line_breaks
 
 // These ranges are far beyond any ranch. They catch slips of the pen, and keep the sums in range.
 pub type Tenths = Decimal(1)
@@ -73,11 +74,6 @@ fn mistake(take message: Text) -> Mistake { Mistake { message } }
 
 const season_form = "the book has to begin with `season FIRST-DAY to LAST-DAY`"
 
-// An editor may start a new line at any of these, so no comment or cell may run past one.
-pub fn has_other_line_break(line: Str) -> Bool {
-  line.trim().chars.any(char => char is '\r' | '\x0b' | '\x0c' | '\u{85}' | '\u{2028}' | '\u{2029}')
-}
-
 pub fn parse(text: Str) -> Book {
   claim if succeeds {
     result.is_within_season()
@@ -87,9 +83,7 @@ pub fn parse(text: Str) -> Book {
 
   var so_far: Book? = none
   for index, line in text.trim_prefix("\u{feff}").lines() {
-    if has_other_line_break(line) {
-      fail BookError { line: index + 1, message: "a line has to end in LF or CR LF" }
-    }
+    if line_breaks.mistake_in(line) is some(message) { fail BookError { line: index + 1, message } }
 
     words = line.cut('#').0.words().list()
     if words.is_empty() { continue }

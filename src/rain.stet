@@ -1,7 +1,8 @@
 // The rain gauge's record: a CSV file with the columns `date` and `mm`.
 import csv
 import time { Date }
-import ./book { Season, Tenths, has_other_line_break }
+import ./book { Season, Tenths }
+import ./line_breaks
 
 // More than has ever fallen in a day, anywhere.
 pub type Millimeters = Tenths where 0 <= it <= 2000, "has to be from 0 to 2000"
@@ -81,8 +82,7 @@ fn decode(text: Str) -> List<Day> {
 fn why_it_runs_on(line: Str) -> Text? {
   // A quote within a quoted cell is doubled, so they all come in pairs.
   if line.count(`"`) % 2 == 1 { return "a quote isn't closed" }
-  if has_other_line_break(line) { return "a line has to end in LF or CR LF" }
-  none
+  line_breaks.mistake_in(line)
 }
 
 // CSV lets a cell span lines, but here each line has to be a row of its own.
