@@ -1,5 +1,7 @@
+import ./book_reader
+
 fn one_day_book(lines: [Text], home: Str) -> book.Book {
-  book.parse(
+  book_reader.parse(
     "season 2026-09-01 to 2026-09-01\npasture Home 10 ha {home} rest 30\n{lines.join("\n")}"
   )
 }

@@ -1,5 +1,6 @@
 // A small ranch, which the tests of both books replay.
 import ./book { Book }
+import ./book_reader
 import ./rain
 
 // The book and its days, from October 1 to `last_day`. The entries begin at its fifth line. The 30
@@ -12,6 +13,6 @@ pub fn dry_october(last_day: Int, entries: [Text]) -> (Book, List<rain.Day>) {
     pasture B 10 ha 1500 kg/ha rest 30
     herd Cria in A 30 cows
     """
-  season_book = book.parse("{opening}\n{entries.join("\n")}")
+  season_book = book_reader.parse("{opening}\n{entries.join("\n")}")
   (season_book, rain.parse("date,mm", season_book.season).days)
 }

@@ -1,3 +1,5 @@
+import ./book_reader
+
 // Whether the second of a day's two entries, which is late, is listed for matching the first.
 fn is_listed(first: Str, second: Str) -> Bool {
   text = """
@@ -7,7 +9,7 @@ fn is_listed(first: Str, second: Str) -> Bool {
     2026-09-10 {first}
     2026-09-10 {second} entered 2026-09-11
     """
-  find(book.parse(text).entries).map(it => (it.line, it.line_above)) == [(5, 4)]
+  find(book_reader.parse(text).entries).map(it => (it.line, it.line_above)) == [(5, 4)]
 }
 
 test is_listed {

@@ -6,6 +6,7 @@ import glue
 import io
 import system
 import ./book
+import ./book_reader
 import ./old_book { OldBook }
 import ./rain
 import ./replay
@@ -52,7 +53,7 @@ fn run(options: Options) {
 
   book_text = read_file(options.book)
   rain_text = read_file(options.rain)
-  season_book = book.parse(book_text) catch e { fail bad_input(options.book, "{e}") }
+  season_book = book_reader.parse(book_text) catch e { fail bad_input(options.book, "{e}") }
   rainfall = rain.parse(rain_text, season_book.season) catch e {
     fail bad_input(options.rain, "{e}")
   }

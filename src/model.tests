@@ -4,6 +4,7 @@ import time
 import ./accounts { Account }
 import ./advice { Advice }
 import ./book { Book }
+import ./book_reader
 import ./cattle { Class }
 import ./old_book { OldAccounts, OldBook, Soil, Sward }
 import ./rain { Rainfall }
@@ -325,7 +326,7 @@ fn modeled(steps: [Step], last_wait: Few) -> Outcome {
     text += "prefer {herd.name} {fields.map(field => field.name).join(" ")}\n"
   }
 
-  Outcome { book: book.parse(text + entries), days, model, accounts }
+  Outcome { book: book_reader.parse(text + entries), days, model, accounts }
 }
 
 // Replays both books, as if each day had a rain reading. Returns the report, and how the old book

@@ -1,5 +1,6 @@
 // These tests call the real Python.
 import time { Date }
+import ./book_reader
 import ./cattle { Heads }
 import ./dry_october { dry_october }
 import ./replay
@@ -178,7 +179,7 @@ test "the old book skips a birth until it knows of a cow or a heifer in the herd
 
 // Replays one day in both books, expects them to agree, and returns the advice for each herd.
 fn agreed_advice(lines: [Text]) -> Map<Text, Advice> {
-  season_book = book.parse("season 2026-10-01 to 2026-10-01\n{lines.join("\n")}")
+  season_book = book_reader.parse("season 2026-10-01 to 2026-10-01\n{lines.join("\n")}")
   days = rain.parse("date,mm", season_book.season).days
   closing = OldBook.replay_season(season_book, days)
   ranch = replay.replay(season_book, days)
@@ -247,7 +248,7 @@ test "both books round the opening grazing up, exactly, and take no grass or res
     ("42.5", 601, 25_543),
     ("999999.9", 999_999, 999_998_900_001),
   )
-  season_book = book.parse(
+  season_book = book_reader.parse(
     "season 2026-10-01 to 2026-10-01\npasture A {area} ha 4000 kg/ha rest 30 owed 2 grazed {kg_per_ha}"
   )
   days = rain.parse("date,mm", season_book.season).days

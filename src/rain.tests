@@ -1,4 +1,5 @@
 import sim
+import ./book_reader
 
 // The rain on each day of the season, or else the reason for refusing it.
 fn outcome(text: Str, season: Season) -> Text {
@@ -7,7 +8,7 @@ fn outcome(text: Str, season: Season) -> Text {
 }
 
 fn three_days(text: Str) -> Text {
-  outcome(text, book.parse("season 2026-09-01 to 2026-09-03").season)
+  outcome(text, book_reader.parse("season 2026-09-01 to 2026-09-03").season)
 }
 
 test three_days {
@@ -40,7 +41,7 @@ expect parse_readings("date,mm,by\n,,Ana\n") fails csv.RecordError { line: 2, ..
 // The gap that a season is refused for, if there's a reading of 0 on each of these dates.
 fn gap_in(season: Str, dates: Str) -> Text {
   text = "date,mm\n" + dates.words().map(date => "{date},0\n").join("")
-  _ = parse(text, book.parse("season {season}").season) catch Gap(gap) {
+  _ = parse(text, book_reader.parse("season {season}").season) catch Gap(gap) {
     return "{gap.first} to {gap.last}"
   }
 

@@ -1,3 +1,4 @@
+import ./book_reader
 import ./cattle { Heads }
 import ./gates { Gate }
 
@@ -10,7 +11,7 @@ fn three_pastures(kg_per_ha: [Int; 3]) -> Ranch {
     pasture C 40 ha {kg_per_ha[2]} kg/ha rest 20 owed 5
     herd Cria in A 30 cows
     """
-  Ranch.opening(book.parse(text))
+  Ranch.opening(book_reader.parse(text))
 }
 
 fn Ranch.pass_day(edit self, actions: [Action]) {

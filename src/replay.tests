@@ -1,4 +1,5 @@
 import ./accounts { Account }
+import ./book_reader
 import ./dry_october { dry_october }
 import ./old_book { OldBook }
 
@@ -21,7 +22,7 @@ test "both books grow each day's grass by its own month" {
     ("2028-02-20", "2028-03-05", 10 * 17 + 5 * 15),
     ("2028-04-30", "2028-08-31", 11 + 31 * 7 + 30 * 4 + 31 * 4 + 31 * 6),
   )
-  season_book = book.parse("season {first} to {last}\npasture A 10 ha 1200 kg/ha rest 30")
+  season_book = book_reader.parse("season {first} to {last}\npasture A 10 ha 1200 kg/ha rest 30")
   season = season_book.season
   days = season.first.through(season.last).map(date => rain.Day { date, mm: 6 })
   grown_kg = kg_per_ha * 10
