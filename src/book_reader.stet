@@ -137,25 +137,27 @@ fn parse_hectares(word: Str) -> Hectares? {
   Hectares.of(try Tenths.read(word))
 }
 
+const pasture_form = "expected `pasture NAME AREA ha GRASS kg/ha rest DAYS`, "
+  + "and perhaps `owed DAYS` or `owed DAYS grazed KG`"
+
+fn parse_owed(word: Str) -> Size { parse_number(word, "the rest owed", 0, max_rest_days) }
+fn parse_grazed(word: Str) -> Size { parse_number(word, "the grazing", 0, max_grazed_kg_per_ha) }
+
 fn parse_pasture(words: [Str]) -> Pasture {
-  form = "expected `pasture NAME AREA ha GRASS kg/ha rest DAYS`, "
-    + "and perhaps `owed DAYS` or `owed DAYS grazed KG`"
-  [name, area, "ha", grass, "kg/ha", "rest", rest, ..] = words else fail mistake(form)
+  [name, area, "ha", grass, "kg/ha", "rest", rest, ..] = words else fail mistake(pasture_form)
   hectares = parse_hectares(area) else fail mistake(
     "an area has to be from 0.1 to 1000000, with at most one decimal, but is {area}"
   )
 
   opening_kg_per_ha = parse_number(grass, "the grass", 0, max_kg_per_ha)
   rest_days = parse_number(rest, "the rest", 1, max_rest_days)
-  (owed, grazed) = match words[7..] {
-    [] => ("0", "0")
-    ["owed", days] => (days, "0")
-    ["owed", days, "grazed", kg] => (days, kg)
-    else => fail mistake(form)
+  (opening_owed_days, opening_grazed_kg_per_ha) = match words[7..] {
+    [] => (0, 0)
+    ["owed", days] => (parse_owed(days), 0)
+    ["owed", days, "grazed", kg] => (parse_owed(days), parse_grazed(kg))
+    else => fail mistake(pasture_form)
   }
 
-  opening_owed_days = parse_number(owed, "the rest owed", 0, max_rest_days)
-  opening_grazed_kg_per_ha = parse_number(grazed, "the grazing", 0, max_grazed_kg_per_ha)
   if opening_owed_days == 0 and opening_grazed_kg_per_ha > 0 {
     fail mistake("a pasture that's owed no rest has no grazing to carry over")
   }
@@ -214,12 +216,13 @@ fn parse_action(book: Book, words: [Str]) -> Action {
   }
 }
 
-// The word for the date, if the entry ends with `entered DATE`.
-fn entered_date_in(words: [Str]) -> Str? {
+// Returns the action's words, and the word for the date if they're followed by `entered DATE`.
+fn cut_entered(words: [Str]) -> ([Str], Str?) {
   match words {
-    ["open" | "close", _, _] => none  // Both words are pastures, even if one is named entered.
-    [.., "entered", when] => when
-    else => none
+    // Both words are pastures, even if one is named entered.
+    ["open" | "close", _, _] => (words, none)
+    [.., "entered", date] => (words[..words.size - 2], date)
+    else => (words, none)
   }
 }
 
@@ -228,15 +231,13 @@ fn parse_entry(book: Book, line: Size, happened: Date, words: [Str]) -> Entry {
     fail mistake("{happened} is outside the season")
   }
 
-  when = entered_date_in(words)
-    else return Entry { line, happened, entered: happened, action: parse_action(book, words) }
-
-  entered = parse_date(when)
+  (action_words, entered_word) = cut_entered(words)
+  entered = if entered_word is some(word) { parse_date(word) } else { happened }
   if entered < happened {
     fail mistake("it can't have been entered before it happened")
   }
 
-  Entry { line, happened, entered, action: parse_action(book, words[..words.size - 2]) }
+  Entry { line, happened, entered, action: parse_action(book, action_words) }
 }
 
 fn add_line(edit book: Book, line: Size, words: [Str]) {
