@@ -7,7 +7,7 @@ import ./gates
 import ./ranch { Ranch, eaten_in }
 
 // Grass below this height is left for the plant to grow back from, and isn't counted as feed.
-pub const residual_kg_per_ha = 800
+const residual_kg_per_ha = 800
 const days_of_feed = 7
 
 pub type Advice =
