@@ -90,7 +90,10 @@ fn check_lines(text: Str) {
   lines = text.lines()
   for at, line in lines {
     reason = why_it_runs_on(line) else continue
-    _ = decode(lines[..=at].join("\r\n"))  // An earlier mistake is reported first.
+
+    // A mistake that CSV finds by this line is reported first. The lines are joined with CR LF
+    // because one may end in a stray CR, which an LF alone would turn into a proper ending.
+    _ = decode(lines[..=at].join("\r\n"))
     fail RunOnLine { line: at + 1, reason }
   }
 }

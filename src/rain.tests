@@ -34,6 +34,7 @@ test three_days {
   "date,mm,by\n2026-09-01,0,\"\r2026-09-02,80,\"\n" => "a line has to end in LF or CR LF, on line 2"
   "date,mm,by\u{2028}2026-09-02,80,Ana\n" => "a line has to end in LF or CR LF, on line 1"
   "date,mm,by\n2026-09-01,-1,\n2026-09-02,8,\"\n" => "mm: has to be from 0 to 2000, on line 2"
+  "date,mm\n2026-09-01,1\r\r\n2026-09-02,\"\n" => "a CR isn't followed by an LF, on line 2 (a line has to end in LF or CRLF)"
 }
 
 expect parse_readings("date,mm,by\n,,Ana\n") fails csv.RecordError { line: 2, .. }
