@@ -110,26 +110,22 @@ fn parse_readings(text: Str) -> Readings {
   readings
 }
 
-// The numbers of the days from `first` to `last` that have a reading, in order.
-fn days_read(readings: Readings, first: Int, last: Int) -> List<Int> {
-  claim result.is_sorted()
-  claim every day in result { first <= day <= last and has_reading(readings, day, day) }
-  claim every date, _ in readings {
-    if first <= date.day_number() <= last { result.has(date.day_number()) }
-  }
-
-  readings.keys().map(date => Int(date.day_number())).filter(day => first <= day <= last).sorted()
-}
-
-// Returns the gap that keeps the readings from covering the season. It steps from one reading to
-// the next, and not by days, so that a season of thousands of years is refused at once.
-fn find_gap(readings: Readings, season: Season) -> Gap? {
+// Returns the gap that keeps the readings from covering the season, given the dates of those within
+// it. It steps from one reading to the next, and not by days, so that a season of thousands of
+// years is refused at once.
+fn find_gap(readings: Readings, season: Season, within: [Date]) -> Gap? {
+  proved require within == readings.keys().filter(date => season.first <= date <= season.last)
   claim (result is none) == covers(readings, season)
   claim if result is some(gap) { is_gap_to_name(gap, readings, season) }
 
   first = season.first.day_number()
   last = season.last.day_number()
-  days = days_read(readings, first, last)
+  days = within.map(date => Int(date.day_number())).sorted()
+  prove every day in days { first <= day <= last and has_reading(readings, day, day) }
+  prove every date, _ in readings {
+    if first <= date.day_number() <= last { days.has(date.day_number()) }
+  }
+
   if days.is_empty() and not readings.is_empty() {
     return Gap { first: season.first, last: season.last }
   }
@@ -186,9 +182,9 @@ pub fn parse(text: Str, season: Season) -> Rainfall {
   }
 
   readings = parse_readings(text)
-  if find_gap(readings, season) is some(gap) { fail gap }
-
   within = readings.keys().filter(date => season.first <= date <= season.last)
+  if find_gap(readings, season, within) is some(gap) { fail gap }
+
   Rainfall {
     days: season.first.through(season.last)
       .map(date => Day { date, mm: readings.get(date) else 0 }),
