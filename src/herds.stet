@@ -1,4 +1,6 @@
 // Follows herds through moves, splits and mixing, and as cattle come and go.
+part herds_rules
+
 import ./cattle { Class, ClassChange, Heads, Lot }
 
 // `pasture` is a position in the book's list of pastures.
@@ -36,129 +38,6 @@ pub fn Herds.new(take by_name: Map<Text, Herd>) -> Herds {
   proved require none_is_empty(by_name)
 
   Herds { by_name }
-}
-
-pub spec fn head_count(herds: Map<Text, Herd>, class: Class) -> Int {
-  herds.values().sum(herd => herd.heads.of(class))
-}
-
-pub spec fn same_cattle(a: Map<Text, Herd>, b: Map<Text, Herd>) -> Bool {
-  every class: Class { head_count(a, class) == head_count(b, class) }
-}
-
-// Where a herd is, or none if there's no such herd.
-pub spec fn place(herds: Map<Text, Herd>, name: Text) -> Size? { herds.get(name)?.pasture }
-
-// A herd that doesn't exist has no cattle.
-pub spec fn count(herds: Map<Text, Herd>, name: Text, class: Class) -> Int {
-  if herds.get(name) is some(herd) { herd.heads.of(class) } else { 0 }
-}
-
-pub spec fn is_moved(
-  before: Map<Text, Herd>,
-  after: Map<Text, Herd>,
-  name: Text,
-  to: Size,
-) -> Bool {
-  place(after, name) == to
-    and after.get(name)?.heads == before.get(name)?.heads
-    and every other: Text { other == name or after.get(other) == before.get(other) }
-}
-
-pub spec fn has_cattle(herds: Map<Text, Herd>, name: Text, heads: Heads) -> Bool {
-  herds.has(name) and every class: Class { heads.of(class) <= count(herds, name, class) }
-}
-
-// The new name is free, and the herd has all the cattle that are drawn out, and at least one more.
-pub spec fn can_split(herds: Map<Text, Herd>, name: Text, new_name: Text, heads: Heads) -> Bool {
-  herds.get(name) is some(herd)
-    and not herds.has(new_name)
-    and herd.heads != heads
-    and every class: Class { heads.of(class) <= herd.heads.of(class) }
-}
-
-pub spec fn is_split(
-  before: Map<Text, Herd>,
-  after: Map<Text, Herd>,
-  name: Text,
-  new_name: Text,
-  heads: Heads,
-) -> Bool {
-  place(after, name) == place(before, name)
-    and place(after, new_name) == place(before, name)
-    and after.get(new_name)?.heads == heads
-    and (every class: Class {
-      count(after, name, class) == count(before, name, class) - heads.of(class)
-    })
-    and every other: Text {
-      other == name or other == new_name or after.get(other) == before.get(other)
-    }
-}
-
-pub spec fn is_mixed(
-  before: Map<Text, Herd>,
-  after: Map<Text, Herd>,
-  name: Text,
-  into: Text,
-) -> Bool {
-  not after.has(name)
-    and place(after, into) == place(before, into)
-    and (every class: Class {
-      count(after, into, class) == count(before, into, class) + count(before, name, class)
-    })
-    and every other: Text {
-      other == name or other == into or after.get(other) == before.get(other)
-    }
-}
-
-pub spec fn has_mother(herds: Map<Text, Herd>, name: Text) -> Bool {
-  count(herds, name, :cows) > 0 or count(herds, name, :heifers) > 0
-}
-
-// The herd has gained these cattle, and is in this pasture.
-pub spec fn is_added(
-  before: Map<Text, Herd>,
-  after: Map<Text, Herd>,
-  name: Text,
-  heads: Heads,
-  pasture: Size?,
-) -> Bool {
-  place(after, name) == pasture
-    and (every class: Class {
-      count(after, name, class) == count(before, name, class) + heads.of(class)
-    })
-    and every other: Text { other == name or after.get(other) == before.get(other) }
-}
-
-// The herd has lost these cattle. It stays where it was, unless they were all that it had.
-pub spec fn is_removed(
-  before: Map<Text, Herd>,
-  after: Map<Text, Herd>,
-  name: Text,
-  heads: Heads,
-) -> Bool {
-  place(after, name) == (if before.get(name)?.heads == heads { none } else { place(before, name) })
-    and (every class: Class {
-      count(after, name, class) == count(before, name, class) - heads.of(class)
-    })
-    and every other: Text { other == name or after.get(other) == before.get(other) }
-}
-
-pub spec fn can_reclass(herds: Map<Text, Herd>, name: Text, change: ClassChange) -> Bool {
-  herds.has(name) and change.count <= count(herds, name, change.was)
-}
-
-pub spec fn is_reclassed(
-  before: Map<Text, Herd>,
-  after: Map<Text, Herd>,
-  name: Text,
-  change: ClassChange,
-) -> Bool {
-  place(after, name) == place(before, name)
-    and (every class: Class {
-      count(after, name, class) == count(before, name, class) + change.net(class)
-    })
-    and every other: Text { other == name or after.get(other) == before.get(other) }
 }
 
 fn Herds.named(self, name: Str) -> Herd { @by_name.get(name) else fail HerdError.unknown(name) }
