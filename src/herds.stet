@@ -8,6 +8,9 @@ pub data Herd { pasture: Size, heads: Heads }
 
 pub type Herds { pub readonly by_name: Map<Text, Herd> }
   claim none_is_empty(@by_name)
+  claim every method {
+    if fails { identical(self, old self) }
+  }
 
 pub spec fn none_is_empty(herds: Map<Text, Herd>) -> Bool {
   every _, herd in herds { herd.heads != (Heads {}) }
@@ -45,11 +48,7 @@ fn Herds.named(self, name: Str) -> Herd { @by_name.get(name) else fail HerdError
 pub fn Herds.move(edit self, name: Str, to: Size) {
   claim same_cattle(@by_name, old @by_name)
   claim succeeds == (old @by_name).has(name)
-  claim if succeeds {
-    is_moved(old @by_name, @by_name, name, to)
-  } else {
-    identical(self, old self)
-  }
+  claim if succeeds { is_moved(old @by_name, @by_name, name, to) }
 
   @by_name[name] = Herd { ..@named(name), pasture: to }
 }
@@ -59,7 +58,6 @@ pub fn Herds.split(edit self, name: Str, new_name: Str, heads: Lot) {
   claim same_cattle(@by_name, old @by_name)
   claim succeeds == can_split(old @by_name, name, new_name, heads)
   claim if succeeds { is_split(old @by_name, @by_name, name, new_name, heads) }
-  claim if fails { identical(self, old self) }
 
   herd = @named(name)
   if @by_name.has(new_name) { fail HerdError.name_taken(new_name) }
@@ -74,11 +72,7 @@ pub fn Herds.split(edit self, name: Str, new_name: Str, heads: Lot) {
 pub fn Herds.mix(edit self, name: Str, into: Str) {
   claim same_cattle(@by_name, old @by_name)
   claim succeeds == (name != into and (old @by_name).has(name) and (old @by_name).has(into))
-  claim if succeeds {
-    is_mixed(old @by_name, @by_name, name, into)
-  } else {
-    identical(self, old self)
-  }
+  claim if succeeds { is_mixed(old @by_name, @by_name, name, into) }
 
   joining = @named(name)
   host = @named(into)
@@ -91,7 +85,6 @@ pub fn Herds.mix(edit self, name: Str, into: Str) {
 pub fn Herds.start(edit self, name: Str, pasture: Size, heads: Lot) {
   claim succeeds == not (old @by_name).has(name)
   claim if succeeds { is_added(old @by_name, @by_name, name, heads, pasture) }
-  claim if fails { identical(self, old self) }
 
   if @by_name.has(name) { fail HerdError.name_taken(name) }
   @by_name[name] = Herd { pasture, heads }
@@ -103,8 +96,6 @@ pub fn Herds.add(edit self, name: Str, heads: Heads) {
     is_added(old @by_name, @by_name, name, heads, place(old @by_name, name))
   }
 
-  claim if fails { identical(self, old self) }
-
   herd = @named(name)
   @by_name[name] = Herd { ..herd, heads: herd.heads.plus(heads) }
 }
@@ -113,8 +104,6 @@ pub fn Herds.calve(edit self, name: Str, calves: Size) {
   claim succeeds == has_mother(old @by_name, name)
   claim if succeeds {
     is_added(old @by_name, @by_name, name, Heads { calves }, place(old @by_name, name))
-  } else {
-    identical(self, old self)
   }
 
   heads = @named(name).heads
@@ -126,7 +115,6 @@ pub fn Herds.calve(edit self, name: Str, calves: Size) {
 pub fn Herds.remove(edit self, name: Str, heads: Heads) {
   claim succeeds == has_cattle(old @by_name, name, heads)
   claim if succeeds { is_removed(old @by_name, @by_name, name, heads) }
-  claim if fails { identical(self, old self) }
 
   herd = @named(name)
   left = herd.heads.minus(heads) else fail HerdError.too_few(name, herd.heads)
@@ -140,7 +128,6 @@ pub fn Herds.remove(edit self, name: Str, heads: Heads) {
 pub fn Herds.reclass(edit self, name: Str, change: ClassChange) {
   claim succeeds == can_reclass(old @by_name, name, change)
   claim if succeeds { is_reclassed(old @by_name, @by_name, name, change) }
-  claim if fails { identical(self, old self) }
 
   var herd = @named(name)
   if herd.heads.of(change.was) < change.count { fail HerdError.too_few(name, herd.heads) }

@@ -17,6 +17,10 @@ pub spec fn count(herds: Map<Text, Herd>, name: Text, class: Class) -> Int {
   if herds.get(name) is some(herd) { herd.heads.of(class) } else { 0 }
 }
 
+spec fn are_same_except(before: Map<Text, Herd>, after: Map<Text, Herd>, names: [Text]) -> Bool {
+  every other: Text { names.has(other) or after.get(other) == before.get(other) }
+}
+
 pub spec fn is_moved(
   before: Map<Text, Herd>,
   after: Map<Text, Herd>,
@@ -25,19 +29,16 @@ pub spec fn is_moved(
 ) -> Bool {
   place(after, name) == to
     and after.get(name)?.heads == before.get(name)?.heads
-    and every other: Text { other == name or after.get(other) == before.get(other) }
+    and are_same_except(before, after, [name])
 }
 
 pub spec fn has_cattle(herds: Map<Text, Herd>, name: Text, heads: Heads) -> Bool {
   herds.has(name) and every class: Class { heads.of(class) <= count(herds, name, class) }
 }
 
-// The new name is free, and the herd has all the cattle that are drawn out, and at least one more.
+// The herd has all the cattle that are drawn out and at least one more, and the new name is free.
 pub spec fn can_split(herds: Map<Text, Herd>, name: Text, new_name: Text, heads: Heads) -> Bool {
-  herds.get(name) is some(herd)
-    and not herds.has(new_name)
-    and herd.heads != heads
-    and every class: Class { heads.of(class) <= herd.heads.of(class) }
+  has_cattle(herds, name, heads) and herds.get(name)?.heads != heads and not herds.has(new_name)
 }
 
 pub spec fn is_split(
@@ -53,9 +54,7 @@ pub spec fn is_split(
     and (every class: Class {
       count(after, name, class) == count(before, name, class) - heads.of(class)
     })
-    and every other: Text {
-      other == name or other == new_name or after.get(other) == before.get(other)
-    }
+    and are_same_except(before, after, [name, new_name])
 }
 
 pub spec fn is_mixed(
@@ -69,9 +68,7 @@ pub spec fn is_mixed(
     and (every class: Class {
       count(after, into, class) == count(before, into, class) + count(before, name, class)
     })
-    and every other: Text {
-      other == name or other == into or after.get(other) == before.get(other)
-    }
+    and are_same_except(before, after, [name, into])
 }
 
 pub spec fn has_mother(herds: Map<Text, Herd>, name: Text) -> Bool {
@@ -90,7 +87,7 @@ pub spec fn is_added(
     and (every class: Class {
       count(after, name, class) == count(before, name, class) + heads.of(class)
     })
-    and every other: Text { other == name or after.get(other) == before.get(other) }
+    and are_same_except(before, after, [name])
 }
 
 // The herd has lost these cattle. It stays where it was, unless they were all that it had.
@@ -104,7 +101,7 @@ pub spec fn is_removed(
     and (every class: Class {
       count(after, name, class) == count(before, name, class) - heads.of(class)
     })
-    and every other: Text { other == name or after.get(other) == before.get(other) }
+    and are_same_except(before, after, [name])
 }
 
 pub spec fn can_reclass(herds: Map<Text, Herd>, name: Text, change: ClassChange) -> Bool {
@@ -121,5 +118,5 @@ pub spec fn is_reclassed(
     and (every class: Class {
       count(after, name, class) == count(before, name, class) + change.net(class)
     })
-    and every other: Text { other == name or after.get(other) == before.get(other) }
+    and are_same_except(before, after, [name])
 }
