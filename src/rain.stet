@@ -185,6 +185,11 @@ pub fn parse(text: Str, season: Season) -> Rainfall {
   within = readings.keys().filter(date => season.first <= date <= season.last)
   if find_gap(readings, season, within) is some(gap) { fail gap }
 
+  // Without these two, the proof of the last claim needs a long search.
+  prove is_last_reading(within.max(), readings, season)
+  prove readings.size - within.size
+    == readings.keys().count(date => date < season.first or date > season.last)
+
   Rainfall {
     days: season.first.through(season.last)
       .map(date => Day { date, mm: readings.get(date) else 0 }),
