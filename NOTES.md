@@ -45,8 +45,7 @@
 
 ### Grazing and rest
 - A day goes: its entries; then growth; then grazing, where the cattle are by then.
-- Only a whole day out of reach is a day of rest, so rest begins on the day after the cattle leave.
-  "Rested" counts such days in a row, within the season.
+- Rest begins on the day after the cattle leave, and not on the day of the move.
 - More grazing never shortens the rest that's owed. It adds to the earlier grazing until a rest is
   finished, and counts by what the cattle wanted, even if the grass had run out.
 - Grazing that's carried over is cleared when `owed` is paid off, however short a rest that is. On
@@ -56,18 +55,12 @@
 - Herds that eat the same choose in order of name. Where no preference decides and the feed is
   equal, the longer rested pasture wins, and then the first listed.
 - A herd is sent to the preferred pasture itself, even if one that's joined to it has rested longer.
-- The old book follows preferences by its own herds, feed and rest, and knows nothing of gates there
-  either. So it can name a preferred pasture that the new book passes over.
 
 ### The report
-- The old book's move is shown for comparison only. It has a "NO" just when, by the new accounts,
-  rest is owed to that pasture or to one that open gates join to it.
-- A ready date is the pasture's own. If it's open to one that will still be owed rest on that date,
-  the report adds "but open to" and that one's name.
+- The "NO" on an old move is only for rest that's owed, there or through open gates. It gives the
+  pasture's own days if it's owed any, and otherwise names the pasture beyond the gates.
 - Where a pasture is open to several that are owed rest, the report names the one that's owed the
   most, and then the first listed.
-- The old book skips an entry that doesn't fit its own herds, and never sees one that's entered
-  after the season. The report lists both.
 - The report doesn't say why a preferred pasture was passed over, even if it's for rest owed.
 - Under "Check these lines", a purchase repeats another whatever its pasture. A late move is listed
   even if it's to the same pasture as the one above.

@@ -1,5 +1,5 @@
 // These tests run the real main on a simulated machine, with the real Python. This file tests the
-// example and the failures that aren't mistakes in a file. The rest are in end_to_end/, by subject.
+// examples, the command line and Python's errors. The rest are in end_to_end/, by subject.
 import server/scenarios { CommandResult, run_command, write_file }
 import ./end_to_end/helpers { compare, refused, small_ranch, spring_book, spring_rain }
 import ./old_book { Soil }
@@ -22,6 +22,19 @@ const spring_report: Str = embed "../example/spring.out"
 
 test "the example season" {
   expect compare(spring_book, spring_rain) == CommandResult { stdout: spring_report }
+}
+
+const readme: Str = embed "../README.md"
+const october_book: Str = embed "../example/october.book"
+const october_rain: Str = embed "../example/october.csv"
+
+test "README.md shows its example just as it runs" {
+  unindented = readme.replace("\n    ", "\n")
+  outcome = compare(october_book, october_rain)
+  expect outcome.exit_code == 0
+  for shown in [october_book, october_rain, outcome.stdout] {
+    expect unindented.contains("\n\n{shown}\n")
+  }
 }
 
 test "a missing file or a wrong command line is refused" {
